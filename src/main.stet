@@ -1,0 +1,4 @@
+import ./board
+import ./notation
+
+fn main() { Console.print(notation.drawing(board.opening)) }

@@ -1,0 +1,69 @@
+// Positions as people type and see them.
+import ./board { Direction, Flock, Point, Points, Position, Side, has, only, width }
+
+pub table Problem | message: LogLine {
+  bad_shape       | "a position is five rows of five points, with / between the rows"
+  bad_symbol      | "a point is G for a goose, F for the fox or . if it's empty"
+  bad_turn        | "a position ends with :geese or :fox, to say whose turn it is"
+  not_one_fox     | "there has to be exactly one fox"
+  too_many_geese  | "there can't be more than six geese"
+}
+
+// Reads a position such as GGGGG/..G../...../...../..F..:geese, whose first row is the top one.
+pub fn parse_position(text: Str) -> Position {
+  (diagram, turn_name) = text.cut(':')
+  rows = diagram.split('/').list()
+  if rows.size != width or rows.any(row => row.char_count() != width) { fail Problem.bad_shape }
+
+  var geese: Points = 0, foxes: Points = 0
+  for index, row in rows {
+    for column, symbol in row.bytes {
+      match symbol {
+        'G' => geese |= only(point_at(width - 1 - index, column))
+        'F' => foxes |= only(point_at(width - 1 - index, column))
+        '.' => {}
+        else => fail Problem.bad_symbol
+      }
+    }
+  }
+
+  if foxes.count_ones() != 1 { fail Problem.not_one_fox }
+  flock = Flock.of(geese) else fail Problem.too_many_geese
+  name = turn_name else fail Problem.bad_turn
+  turn = Side.from_name(name) else fail Problem.bad_turn
+  Position { geese: flock, fox: foxes.trailing_zeros(), turn }
+}
+
+pub fn position_text(position: Position) -> Text {
+  var text = ""
+  for row in reverse 0..width {
+    for column in 0..width { text.add(symbol_at(position, point_at(row, column))) }
+    text.add(if row > 0 { "/" } else { ":" })
+  }
+
+  text + position.turn.name
+}
+
+// Draws the board with its lines, and ends with a newline.
+pub fn drawing(position: Position) -> Text {
+  var text = ""
+  for row in reverse 0..width {
+    points = List.filled_by(width, column => point_at(row, column))
+    text.add("  {row + 1}  {points.map(point => symbol_at(position, point)).join(" - ")}\n")
+    if row == 0 { continue }
+    text.add("     |")
+    for point in points[..width - 1] {
+      text.add(if has(Direction.down_right.starts, point) { ` \ |` } else { " / |" })
+    }
+
+    text.add("\n")
+  }
+
+  text + "     a   b   c   d   e\n"
+}
+
+fn point_at(row: Int, column: Int) -> Point { row * width + column }
+
+fn symbol_at(position: Position, point: Point) -> Str {
+  if point == position.fox { "F" } else if has(position.geese, point) { "G" } else { "." }
+}
