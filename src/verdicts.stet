@@ -18,6 +18,24 @@ pub data Row { fox_holds: Points, geese_hold: Points }
 
 pub fn Table.unsolved() -> Table { Table { bytes: List.filled(padded_size, u8(0)) } }
 
+// Returns none if these bytes leave an address unsolved.
+pub fn Table.from_packed(packed: [u8]) -> Table? {
+  require packed.size == packed_size
+
+  var table = Table.unsolved(), solved = 0
+  table.bytes[..packed_size].copy_from(packed)
+  for at in 0..packed_size by 8 {
+    pairs = table.bytes.load_le64(at)
+    solved += even_bits(pairs | (pairs >> 1)).count_ones()
+  }
+
+  // Bits past the last address mustn't make up for a missing verdict.
+  has_stray_bits = table.bytes.load_le64(position_count / 4) >> (2 * (position_count % 4)) != 0
+  if solved == position_count and not has_stray_bits { table } else { none }
+}
+
+pub fn Table.packed(self) -> [u8] { @bytes[..packed_size] }
+
 pub fn Table.verdict(self, position: Position) -> Verdict {
   @verdict_at(address.address_of(position))
 }
