@@ -1,8 +1,92 @@
-import ./board
+// The command line, and everything that touches a file or the terminal.
+import cli
+import io
+import system
+import ./address { Address, position_count }
+import ./board { Position }
+import ./judge
 import ./notation
 import ./solver
+import ./table_file
+import ./verdicts { Table }
 
-fn main() {
-  Console.print(notation.drawing(board.opening))
-  Console.print("{solver.solve().verdict(board.opening)}")
+// Solves a small game of fox and geese, and judges its positions.
+data Options {
+  table: cli.File?,  // the table's file, in place of foxgeese.table
+  command: Command,
 }
+
+type Command =
+  | solve                  // solve every position, and save the table
+  | judge(position: Text)  // give the verdicts for a position, or an address, and its moves
+
+Options is cli.Cli { table as "-t --table FILE", command as "COMMAND" }
+
+// Ends the run with a message.
+data Stop { exit_code: u8, message: Text }
+
+const bad_table: u8 = 1
+const bad_usage: u8 = 2
+
+fn main() -> u8 {
+  options = cli.read<Options>("foxgeese") catch e { return cli.report(e) }
+  path: Path = options.table?.path() else "foxgeese.table"
+  run(options.command, path) catch stop {
+    return io.report(stop.exit_code, "foxgeese: {system.unquoted_line(stop.message)}")
+  }
+
+  0
+}
+
+fn run(command: Command, path: Path) {
+  match command {
+    :solve => solve(path)
+    :judge(text) => {
+      position = read_position(text)
+      show(judge.report(load(path), position))
+    }
+  }
+}
+
+fn solve(path: Path) {
+  save(path, solver.solve())
+  size = table_file.file_size.with_commas()
+  Console.print("Solved {position_count.with_commas()} positions, and saved them in {size} bytes.")
+}
+
+fn save(path: Path, table: Table) {
+  io.save(path, table_file.encode(table)) catch e {
+    fail Stop { exit_code: bad_table, message: "{e}" }
+  }
+}
+
+fn load(path: Path) -> Table {
+  bytes = io.read(path, max_bytes: table_file.file_size) catch e {
+    if e.reason is :missing { fail needs_solving("{e}") }
+    fail Stop { exit_code: bad_table, message: "{e}" }
+  }
+
+  table_file.decode(bytes) catch problem { fail needs_solving("{problem.message}") }
+}
+
+fn needs_solving(reason: Str) -> Stop {
+  Stop { exit_code: bad_table, message: "{reason}. Run `foxgeese solve` to make a new table." }
+}
+
+// Reads a position or an address.
+fn read_position(text: Str) -> Position {
+  if text.is_empty() or not text.bytes.all(byte => byte.is_digit() or byte == '-') {
+    return notation.parse_position(text) catch problem {
+      fail Stop { exit_code: bad_usage, message: "{problem.message}" }
+    }
+  }
+
+  if text.to_int() is some(number) and Address.of(number) is some(at) {
+    return address.position_at(at)
+  }
+
+  fail Stop { exit_code: bad_usage, message: "an address is from 0 to {position_count - 1}" }
+}
+
+// Prints lines that already end with a newline.
+fn show(lines: Str) { Console.print(lines.trim_suffix("\n")) }

@@ -1,5 +1,6 @@
-// Positions as people type and see them.
+// Positions and moves as people type and see them.
 import ./board { Direction, Flock, Point, Points, Position, Side, has, only, width }
+import ./rules { Move, Verdict }
 
 pub table Problem | message: LogLine {
   bad_shape       | "a position is five rows of five points, with / between the rows"
@@ -61,6 +62,18 @@ pub fn drawing(position: Position) -> Text {
 
   text + "     a   b   c   d   e\n"
 }
+
+pub fn move_text(move: Move) -> Text {
+  "{point_text(move.from)}{if move.is_jump() { "x" } else { "-" }}{point_text(move.to)}"
+}
+
+pub table verdict_text(verdict: Verdict) -> Str {
+  :fox_wins  => "the fox wins"
+  :geese_win => "the geese win"
+  :draw      => "a draw"
+}
+
+fn point_text(point: Point) -> Text { "{Char(u8('a' + point % width))}{point / width + 1}" }
 
 fn point_at(row: Int, column: Int) -> Point { row * width + column }
 

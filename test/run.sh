@@ -1,5 +1,7 @@
 #!/bin/sh
-# Runs the built program, $PROGRAM, in an empty folder.
+# Runs the built program, $PROGRAM, on the whole game. It starts in an empty folder.
 set -e
 
-"$PROGRAM" | grep -qF 'G - G - G - G - G'
+"$PROGRAM" solve
+test "$(wc -c < foxgeese.table)" -eq 2375650
+"$PROGRAM" judge GGGGG/..G../...../...../..F..:geese | grep -qF 'a draw, with best play'

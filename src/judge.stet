@@ -1,0 +1,23 @@
+// The report on one position.
+import ./address
+import ./board { Position }
+import ./notation { move_text, position_text, verdict_text }
+import ./rules
+import ./verdicts { Table }
+
+// Gives the position's verdict, and then each legal move's, with the best moves first.
+pub fn report(table: Table, position: Position) -> Text {
+  var text = notation.drawing(position)
+  text.add("\nposition  {position_text(position)}\n")
+  text.add("address   {address.address_of(position)}\n")
+  timing = if rules.outcome(position) is none { "with best play" } else { "and the game is over" }
+  text.add("verdict   {verdict_text(table.verdict(position))}, {timing}\n")
+
+  judged = rules.moves(position).map(move => (move, table.verdict(rules.after(position, move))))
+  if not judged.is_empty() { text.add("\nMoves for the {position.turn.name}:\n") }
+  for (move, verdict) in judged.sorted_by(((_, verdict)) => -verdict.worth_to(position.turn)) {
+    text.add("  {move_text(move)}  {verdict_text(verdict)}\n")
+  }
+
+  text
+}

@@ -1,0 +1,81 @@
+// These tests run the real main on a simulated machine.
+import server/scenarios { CommandResult, check_all_or_nothing, run_command, write_file }
+
+fn with_tool(scene: fn()) { scenarios.run(main, autostart: false, scene) }
+
+fn with_table(scene: fn()) {
+  with_tool(() => {
+    expect run_command("solve") == CommandResult {
+      stdout: "Solved 9,502,550 positions, and saved them in 2,375,650 bytes.\n",
+    }
+
+    scene()
+  })
+}
+
+fn refusal(exit_code: Int, message: Str) -> CommandResult {
+  CommandResult { exit_code, stderr: "foxgeese: {message}\n" }
+}
+
+test "judge gives a verdict for the position and each move, best first" with scenarios {
+  with_table(() => {
+    result = run_command("judge ...../...../..G../.F.../GG..G:geese")
+    expect result.exit_code == 0
+    expect result.stdout.lines()[11..] == [
+      "position  ...../...../..G../.F.../GG..G:geese",
+      "address   137211",
+      "verdict   a draw, with best play",
+      "",
+      "Moves for the geese:",
+      "  c3-d2  a draw",
+      "  c3-c2  the fox wins",
+    ]
+  })
+}
+
+test "judge takes an address, and says when a game is over" with scenarios {
+  with_table(() => {
+    expect run_command("judge 0").stdout.lines()[11..] == [
+      "position  ...../...../...../...../F....:geese",
+      "address   0",
+      "verdict   the fox wins, and the game is over",
+    ]
+    expect run_command("judge 9502549").stdout.contains("GGGGG/...FG/...../...../.....:fox")
+  })
+}
+
+test "a bad position or address is refused" with scenarios {
+  with_tool(() => {
+    for number in ["9502550", "-1", "99999999999999999999"] {
+      expect run_command("judge {number}") == refusal(2, "an address is from 0 to 9502549")
+    }
+
+    expect run_command("judge GGGGG/...../...../...../.....:fox")
+      == refusal(2, "there has to be exactly one fox")
+  })
+}
+
+test "a table that's missing or cut short is refused" with scenarios {
+  advice = "Run `foxgeese solve` to make a new table."
+  with_tool(() => {
+    expect run_command("judge 0")
+      == refusal(1, "\"foxgeese.table\": no such file or folder. {advice}")
+    write_file("short", "FOXGEES1")
+    expect run_command("judge 0 --table short")
+      == refusal(1, "it's the wrong size for a table. {advice}")
+  })
+}
+
+// This stands in for the solve command, so that each of the many runs needn't solve the game.
+fn save_blank_table() -> u8 {
+  save("foxgeese.table", Table.unsolved()) catch stop { return stop.exit_code }
+  0
+}
+
+test "whatever fails while a table is saved, the file is the old one or the new one"
+    with scenarios {
+  set_time_limit(120s)
+  scenarios.run(save_blank_table, autostart: false, files: [("foxgeese.table", "old")], () => {
+    check_all_or_nothing("")
+  })
+}
