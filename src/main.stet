@@ -3,6 +3,7 @@ import cli
 import io
 import system
 import ./address { Address, position_count }
+import ./audit
 import ./board { Position }
 import ./judge
 import ./notation
@@ -19,6 +20,7 @@ data Options {
 type Command =
   | solve                  // solve every position, and save the table
   | judge(position: Text)  // give the verdicts for a position, or an address, and its moves
+  | check                  // test every address and every saved verdict against the rules
 
 Options is cli.Cli { table as "-t --table FILE", command as "COMMAND" }
 
@@ -41,6 +43,7 @@ fn main() -> u8 {
 fn run(command: Command, path: Path) {
   match command {
     :solve => solve(path)
+    :check => check(load(path))
     :judge(text) => {
       position = read_position(text)
       show(judge.report(load(path), position))
@@ -52,6 +55,20 @@ fn solve(path: Path) {
   save(path, solver.solve())
   size = table_file.file_size.with_commas()
   Console.print("Solved {position_count.with_commas()} positions, and saved them in {size} bytes.")
+}
+
+fn check(table: Table) {
+  tally = audit.audit(table) catch flaw {
+    fail match flaw {
+      :wrong_board(at) => panic("address {at} doesn't give its own board back")
+      :wrong_verdict(at) => needs_solving("the verdict at address {at} is wrong")
+    }
+  }
+
+  Console.print("All {position_count.with_commas()} addresses and verdicts are right.")
+  Console.print("  the fox wins   {tally.fox_wins.with_commas().pad_start(9)}")
+  Console.print("  the geese win  {tally.geese_win.with_commas().pad_start(9)}")
+  Console.print("  drawn          {tally.draws.with_commas().pad_start(9)}")
 }
 
 fn save(path: Path, table: Table) {

@@ -5,3 +5,25 @@ set -e
 "$PROGRAM" solve
 test "$(wc -c < foxgeese.table)" -eq 2375650
 "$PROGRAM" judge GGGGG/..G../...../...../..F..:geese | grep -qF 'a draw, with best play'
+
+# Every address gives its board back, and every verdict follows from the rules. The totals were
+# also found by a separate depth-first search.
+"$PROGRAM" check > checked
+diff - checked <<'END'
+All 9,502,550 addresses and verdicts are right.
+  the fox wins   2,648,203
+  the geese win  2,436,032
+  drawn          4,418,315
+END
+
+# A wrong verdict is found, even under a checksum that has been made to match.
+python3 - <<'END'
+import zlib
+table = bytearray(open("foxgeese.table", "rb").read()[:-4])
+table[8] ^= 0b11
+open("forged", "wb").write(table + zlib.crc32(table).to_bytes(4, "little"))
+END
+code=0
+"$PROGRAM" check --table forged 2> refusal || code=$?
+test "$code" -eq 1
+grep -qF 'the verdict at address 0 is wrong' refusal
