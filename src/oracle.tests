@@ -1,0 +1,61 @@
+import ./board
+import ./model { Model, random_position }
+import ./notation { move_text, parse_position }
+import ./solver
+
+// Tries every move of the oracle's opponent, by the model's rules, to the end of the game.
+fn wins_every_line(table: Table, position: Position, edit rng: random.Rng) -> Bool {
+  var seen = Set<Position>(), waiting = List.filled(1, position)
+  while waiting.pop() is some(now) {
+    var next = Model.of(now).successors().map(model => model.position())
+    if next.is_empty() {
+      if Model.of(now).search() != rules.win_for(position.turn) { return false }
+    } else if now.turn == position.turn {
+      move = choose(table, now, edit rng) else return false
+      if not next.has(rules.after(now, move)) { return false }
+      next = [rules.after(now, move)]
+    }
+
+    for successor in next {
+      if not seen.has(successor) { waiting.push(successor) }
+      seen.add(successor)
+    }
+  }
+
+  true
+}
+
+test "from a won position, it wins whatever its opponent tries" {
+  set_time_limit(120s)
+  table = solver.solve()
+  var rng = random.new(2), winners = List<board.Side>()
+  while winners.size < 60 {
+    position = random_position(edit rng, 4 + rng.below(3))
+    if table.verdict(position) != rules.win_for(position.turn) { continue }
+    expect wins_every_line(table, position, edit rng)
+    winners.push(position.turn)
+  }
+
+  expect winners.has(:fox) and winners.has(:geese)
+}
+
+test "it ends the game when it can win at once" {
+  table = solver.solve()
+  var rng = random.new(3)
+  for (text, expected) in [
+    ("GGG../...../..G../..F../.....:fox", "c2xc4"),
+    ("...../G..../..G../GG.../FGG..:geese", "a4-a3"),
+  ] {
+    expect choose(table, parse_position(text), edit rng).map(move => move_text(move)) == expected
+  }
+}
+
+test "it draws against itself from the opening" {
+  table = solver.solve()
+  var rng = random.new(4)
+  for _ in 0..20 {
+    var position = board.opening
+    while choose(table, position, edit rng) is some(move) { position = rules.after(position, move) }
+    expect rules.outcome(position) == :draw
+  }
+}
