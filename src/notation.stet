@@ -63,6 +63,15 @@ pub fn drawing(position: Position) -> Text {
   text + "     a   b   c   d   e\n"
 }
 
+// Reads a move such as c4-c3, c4xc2, "c4 c3" or c4c3. It needn't be legal.
+pub fn parse_move(text: [u8]) -> Move? {
+  typed = text.trim().lower_ascii()
+  if typed.size < 4 { return none }
+  between = typed[2..typed.size - 2].trim()
+  if not (between.is_empty() or between == "-".bytes or between == "x".bytes) { return none }
+  Move { from: try parse_point(typed[..2]), to: try parse_point(typed[typed.size - 2..]) }
+}
+
 pub fn move_text(move: Move) -> Text {
   "{point_text(move.from)}{if move.is_jump() { "x" } else { "-" }}{point_text(move.to)}"
 }
@@ -71,6 +80,12 @@ pub table verdict_text(verdict: Verdict) -> Str {
   :fox_wins  => "the fox wins"
   :geese_win => "the geese win"
   :draw      => "a draw"
+}
+
+fn parse_point(text: [u8]) -> Point? {
+  [column, row] = text else return none
+  if column is not 'a'..='e' or row is not '1'..='5' { return none }
+  point_at(row - '1', column - 'a')
 }
 
 fn point_text(point: Point) -> Text { "{Char(u8('a' + point % width))}{point / width + 1}" }

@@ -34,3 +34,16 @@ test "a position that can't be is refused, with the reason" {
   expect parse_position("GGGGG/..G../...../...../.FF..:fox") fails :not_one_fox
   expect parse_position("GGGGG/.GG../...../...../..F..:fox") fails :too_many_geese
 }
+
+test "a move that's written reads back" (move: Move) { expect parse_move(move_text(move)) == move }
+
+test "a move may be typed in several ways" {
+  expect parse_move(each("c4-c3", "c4c3", " C4 C3 ", "c4 - c3", "c4xc3"))
+    == Move { from: 17, to: 12 }
+  expect parse_move(each("", "c4", "c4-", "c4-c6", "f4-e3", "c0-c1", "c4--c3", "c4-c3-c2")) is none
+}
+
+test "nothing that's typed makes a parser panic" (line: List<u8>, text: Text) {
+  _ = parse_move(line)
+  _ = parse_position(text) catch _ { board.opening }
+}
