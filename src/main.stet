@@ -4,14 +4,15 @@ import io
 import system
 import ./address { Address, position_count }
 import ./audit
-import ./board { Position }
+import ./board { Position, Side }
 import ./judge
 import ./notation
+import ./session
 import ./solver
 import ./table_file
 import ./verdicts { Table }
 
-// Solves a small game of fox and geese, and judges its positions.
+// Solves a small game of fox and geese, judges its positions, and plays it against you.
 data Options {
   table: cli.File?,  // the table's file, in place of foxgeese.table
   command: Command,
@@ -20,14 +21,22 @@ data Options {
 type Command =
   | solve                  // solve every position, and save the table
   | judge(position: Text)  // give the verdicts for a position, or an address, and its moves
+  | play(Play)             // play against the oracle
   | check                  // test every address and every saved verdict against the rules
 
+data Play {
+  side: Side = :geese,  // the side that you play
+  from: Text?,          // a position or an address to start from, in place of the opening
+  seed: u64?,           // makes the oracle's choices repeatable
+}
+
+Play is cli.Cli { side as "--as", from as "--from POSITION" }
 Options is cli.Cli { table as "-t --table FILE", command as "COMMAND" }
 
 // Ends the run with a message.
 data Stop { exit_code: u8, message: Text }
 
-const bad_table: u8 = 1
+const failed: u8 = 1
 const bad_usage: u8 = 2
 
 fn main() -> u8 {
@@ -44,6 +53,13 @@ fn run(command: Command, path: Path) {
   match command {
     :solve => solve(path)
     :check => check(load(path))
+    :play(options) => {
+      position = if options.from is some(text) { read_position(text) } else { board.opening }
+      seed = options.seed else u64(Random.below(1 << 62))
+      play(load(path), position, options.side, seed) catch io.Error(e) {
+        fail Stop { exit_code: failed, message: "{e}" }
+      }
+    }
     :judge(text) => {
       position = read_position(text)
       show(judge.report(load(path), position))
@@ -55,6 +71,19 @@ fn solve(path: Path) {
   save(path, solver.solve())
   size = table_file.file_size.with_commas()
   Console.print("Solved {position_count.with_commas()} positions, and saved them in {size} bytes.")
+}
+
+fn play(table: Table, position: Position, person: Side, seed: u64) {
+  var (talk, greeting) = session.start(table, position, person, seed)
+  var input = io.stdin()
+  io.write_stdout(greeting)
+  while not talk.is_over {
+    io.write_stdout(talk.prompt())
+    line = input.read_line()
+    io.write_stdout(
+      if line is some(typed) { talk.answer(table, typed) } else { "\n{talk.leave()}" }
+    )
+  }
 }
 
 fn check(table: Table) {
@@ -73,21 +102,21 @@ fn check(table: Table) {
 
 fn save(path: Path, table: Table) {
   io.save(path, table_file.encode(table)) catch e {
-    fail Stop { exit_code: bad_table, message: "{e}" }
+    fail Stop { exit_code: failed, message: "{e}" }
   }
 }
 
 fn load(path: Path) -> Table {
   bytes = io.read(path, max_bytes: table_file.file_size) catch e {
     if e.reason is :missing { fail needs_solving("{e}") }
-    fail Stop { exit_code: bad_table, message: "{e}" }
+    fail Stop { exit_code: failed, message: "{e}" }
   }
 
   table_file.decode(bytes) catch problem { fail needs_solving("{problem.message}") }
 }
 
 fn needs_solving(reason: Str) -> Stop {
-  Stop { exit_code: bad_table, message: "{reason}. Run `foxgeese solve` to make a new table." }
+  Stop { exit_code: failed, message: "{reason}. Run `foxgeese solve` to make a new table." }
 }
 
 // Reads a position or an address.

@@ -44,6 +44,26 @@ test "judge takes an address, and says when a game is over" with scenarios {
   })
 }
 
+test "a game is lost, gloated over and reviewed" with scenarios {
+  with_table(() => {
+    from = "...../...../..G../.F.../GG..G:geese"
+    result = run_command("play --from {from} --seed 1", input: "c3-c2\n")
+    expect result.exit_code == 0 and result.stderr == ""
+    expect result.stdout.contains("You cannot escape.\"\nMove 1, c3-c2, lost the game.")
+    expect result.stdout.contains("The oracle plays b2xd2, and eats a goose.")
+    expect result.stdout.ends_with("To try again: play --as geese --from {from}\n")
+  })
+}
+
+test "the oracle opens against the fox, and the end of input leaves the game" with scenarios {
+  with_table(() => {
+    result = run_command("play --as fox --seed 7")
+    expect result.exit_code == 0 and result.stdout.count("The oracle plays") == 1
+    expect result.stdout.ends_with("Move 1> \nYou left the game.\n")
+    expect run_command("play --as fox --seed 7") == result
+  })
+}
+
 test "a bad position or address is refused" with scenarios {
   with_tool(() => {
     for number in ["9502550", "-1", "99999999999999999999"] {

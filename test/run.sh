@@ -27,3 +27,7 @@ code=0
 "$PROGRAM" check --table forged 2> refusal || code=$?
 test "$code" -eq 1
 grep -qF 'the verdict at address 0 is wrong' refusal
+
+printf 'c3-c2\n' | "$PROGRAM" play --from 137211 > game
+grep -qF 'Move 1, c3-c2, lost the game. c3-d2 would have drawn.' game
+grep -qF 'Game over: the fox wins.' game

@@ -1,0 +1,134 @@
+// The conversation during a game. It takes the lines that the person types, and returns the text to
+// show them.
+import random
+import ./board { Position, Side }
+import ./game { Game, Slip }
+import ./notation { move_text, position_text }
+import ./rules { Move, Verdict }
+import ./taunts
+import ./verdicts { Table }
+
+const help = """
+  Pieces move one step along a line, and geese only move down the board.
+  The fox may also jump a goose in a straight line, and eats it.
+  The fox wins by eating its way down to three geese, and loses if it can't move.
+  When the geese can't move, they win if five or six are left, and draw with four.
+  Type a move such as c4-c3, or: moves, help, quit.
+  """
+
+pub type Session {
+  game: Game,
+  rng: random.Rng,
+  has_gloated: Bool = false,
+  pub readonly is_over: Bool = false,
+}
+
+// Returns the session and its first words, which include the oracle's move if it goes first.
+pub fn start(table: Table, position: Position, person: Side, seed: u64) -> (Session, Text) {
+  var session = Session { game: Game.new(position, person), rng: random.new(seed) }
+  text = "You are the {person.name}.\n{help}\n\n{session.respond(table)}"
+  (session, text)
+}
+
+pub fn Session.prompt(self) -> Text { "Move {@game.moves_made + 1}> " }
+
+pub fn Session.answer(edit self, table: Table, line: [u8]) -> Text {
+  require not @is_over
+
+  match line.trim().lower_ascii().utf8_lossy() {
+    "" => ""
+    "help" | "?" => "{help}\n"
+    "moves" => "{@legal_moves()}\n"
+    "quit" | "resign" => @leave()
+    else => {
+      move =
+        notation.parse_move(line) else return "Type a move such as c4-c3, or: moves, help, quit.\n"
+      if not rules.is_legal(@game.position, move) { return "That isn't legal. {@legal_moves()}\n" }
+      @game.play_person(table, move)
+      "\n{@respond(table)}"
+    }
+  }
+}
+
+// Ends a game that isn't finished.
+pub fn Session.leave(edit self) -> Text {
+  @is_over = true
+  "You left the game.\n{@review()}"
+}
+
+// Says all that there is to say before the person's next move.
+fn Session.respond(edit self, table: Table) -> Text {
+  oracle = @game.person.opponent
+  was_gloating = @has_gloated
+  var text = ""
+  if not was_gloating and @game.is_lost(table) {
+    @has_gloated = true
+    text.add(spoken(taunts.gloat(oracle, edit @rng)))
+    text.add("{@blame()}\n\n")
+  }
+
+  if @game.play_oracle(table, edit @rng) is some(move) {
+    text.add(
+      "The oracle plays {move_text(move)}{if move.is_jump() { ", and eats a goose" } else { "" }}.\n"
+    )
+  }
+
+  text.add("{notation.drawing(@game.position)}\n")
+  if rules.outcome(@game.position) is some(outcome) {
+    @is_over = true
+    text.add("Game over: {notation.verdict_text(outcome)}. {ending(@game.position)}\n")
+    if outcome == rules.win_for(oracle) { text.add(spoken(taunts.last_word(oracle))) }
+    text.add(@review())
+  } else if was_gloating {
+    text.add(spoken(taunts.needle(oracle, @game.moves_made)))
+  }
+
+  text
+}
+
+fn Session.blame(self) -> Text {
+  slip = @game.slips.last() else return "You were lost before you made a move."
+  slip_text(slip, @game.person)
+}
+
+// Lists the person's slips, each with the options that replay the game from just before it.
+fn Session.review(self) -> Text {
+  if @game.slips.is_empty() {
+    return if @game.moves_made > 0 { "You made no mistakes.\n" } else { "" }
+  }
+
+  var text = ""
+  for slip in @game.slips {
+    text.add("\n{slip_text(slip, @game.person)}\n")
+    text.add("To try again: play --as {@game.person.name} --from {position_text(slip.position)}\n")
+  }
+
+  text
+}
+
+fn Session.legal_moves(self) -> Text { "You can play {one_of(rules.moves(@game.position))}." }
+
+fn slip_text(slip: Slip, person: Side) -> Text {
+  harm = if slip.after is :draw { "threw away the win" } else { "lost the game" }
+  missed = if slip.before == rules.win_for(person) { "won" } else { "drawn" }
+  "Move {slip.number}, {move_text(slip.move)}, {harm}. {one_of(slip.better)} would have {missed}."
+}
+
+// Says why a finished game is over.
+fn ending(position: Position) -> Text {
+  geese = position.geese.count_ones()
+  if geese < rules.geese_to_draw { return "Too few geese are left." }
+  if position.turn is :fox {
+    "The fox is trapped."
+  } else {
+    "{geese} geese have gone as far as they can."
+  }
+}
+
+fn one_of(moves: [Move]) -> Text {
+  names = moves.map(move => move_text(move))
+  if names.size < 2 { return names.join("") }
+  "{names[..names.size - 1].join(", ")} or {names[names.size - 1]}"
+}
+
+fn spoken(words: Str) -> Text { "Oracle: \"{words}\"\n" }
