@@ -40,6 +40,8 @@ pub fn moves(position: Position) -> List<Move> {
 }
 
 pub fn is_legal(position: Position, move: Move) -> Bool {
+  claim result == is_allowed(position, move.from, move.to)
+
   has(destinations(position, move.from), move.to)
 }
 
