@@ -12,3 +12,14 @@
 4. It gloats as soon as my defeat is forced, and the move that it blames is the one that lost.
 5. Only legal moves are played, by either of us, and every game ends.
 6. A damaged or half-written table is never believed.
+
+## Other rules that a player would notice
+- Among winning moves, the oracle prefers to end the game, then to eat, and then to leave the fewest
+  replies. It may not take the shortest way, since the table has no distances.
+- When it can't win, it leaves the largest share of replies that are mistakes. Chance breaks ties.
+- A move that turns a win into a draw isn't pointed out until the game ends or is left.
+- In a game that starts from a lost position, the oracle gloats at once and blames no move.
+- There's no undo, since that would escape a gloat. The review gives options to replay each mistake.
+- A line that isn't a legal move costs no turn. `resign` and the end of input are the same as `quit`.
+- Any placing of one fox and up to six geese is a position, even if no game could reach it.
+- `solve` replaces whatever file is at the table's path.
