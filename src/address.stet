@@ -10,8 +10,8 @@ import ./board { Flock, Point, Points, Position, Side, each_point, max_geese, on
 
 pub type FlockSize = Int where 0 <= it <= max_geese
 
-// binomials[n][k] is the number of ways to choose k points from n.
-const binomials: [[Int; 7]; 26] = pascals_triangle()
+// binomials[n][k] is the number of ways to choose k points from n. Each n's fill a vector.
+const binomials: [[u32; 8]; 26] = pascals_triangle()
 
 // section_starts[k] is the first address that has k geese.
 const section_starts: [Int; 8] = count_sections()
@@ -42,7 +42,12 @@ pub fn position_at(address: Address) -> Position {
 
 pub fn row_start(geese: Flock, turn: Side) -> Address {
   size = geese.count_ones()
-  section_starts[size] + (2 * rank_of(geese) + Int(turn is :fox)) * row_size(size)
+  flock_start(size, rank_of(geese)) + Int(turn is :fox) * row_size(size)
+}
+
+// Returns the first address of the flock that has this size and rank.
+pub fn flock_start(size: FlockSize, rank: Size) -> Int {
+  section_starts[size] + 2 * rank * row_size(size)
 }
 
 pub fn row_size(size: FlockSize) -> Int { point_count - size }
@@ -51,7 +56,7 @@ pub fn flock_count(size: FlockSize) -> Int { binomials[point_count][size] }
 
 // Counts the flocks of the same size that are smaller as numbers. This is the combinatorial number
 // system: the kth goose from the bottom, on point n, adds n choose k.
-fn rank_of(geese: Flock) -> Int {
+pub fn rank_of(geese: Flock) -> Int {
   var rank = 0, k = 0
   each_point(geese, goose => {
     k += 1
@@ -64,22 +69,31 @@ fn rank_of(geese: Flock) -> Int {
 pub fn flock_at(size: FlockSize, rank: Int) -> Flock {
   require 0 <= rank < flock_count(size)
 
-  var geese: Points = 0, k = size, rest = rank
+  flocks_at(size, [u32(rank)])[0]
+}
+
+// Unranks several flocks side by side, one in each lane of a vector.
+pub inline fn flocks_at<n>(size: FlockSize, ranks: [u32; n]) -> [Points; n] {
+  var geese = [u32(0); n], k = [u32(size); n], rest = ranks
   for point in reverse 0..point_count {
-    if binomials[point][k] <= rest {
-      geese |= only(point)
-      rest -= binomials[point][k]
-      k -= 1
+    choices = binomials[point]
+    for i in 0..n {
+      // Once k is 0, so is the rest, and no more geese are placed. So nothing wraps.
+      skipped = choices[Int(k[i] & 7)]
+      has_goose = skipped <= rest[i]
+      geese[i] |= if has_goose { only(point) } else { 0 }
+      rest[i] -%= if has_goose { skipped } else { 0 }
+      k[i] -%= u32(has_goose)
     }
   }
 
   geese
 }
 
-fn pascals_triangle() -> [[Int; 7]; 26] {
-  var rows = [[1, 0, 0, 0, 0, 0, 0]; 26]
+fn pascals_triangle() -> [[u32; 8]; 26] {
+  var rows: [[u32; 8]; 26] = [[1, 0, 0, 0, 0, 0, 0, 0]; 26]
   for n in 1..=point_count {
-    for k in 1..=max_geese { rows[n][k] = rows[n - 1][k - 1] + rows[n - 1][k] }
+    for k in 1..8 { rows[n][k] = rows[n - 1][k - 1] + rows[n - 1][k] }
   }
 
   rows

@@ -1,17 +1,61 @@
+import random
+import ../test/plain_audit { checked_verdict }
 import ./solver
+import ./verdicts { Table, packed_size }
 
-// test/run.sh audits the whole of a sound table.
+fn audit_in_pieces(packed: [u8], piece_size: Int) -> Tally {
+  var audit = Audit.new()
+  for piece in packed.chunks(piece_size) { audit.add(piece) }
+  audit.finish()
+}
+
+// Changes the verdict at this address to one of the other two.
+fn forge(edit packed: [u8], at: Address, is_next: Bool) {
+  shift = 2 * (at % 4)
+  code = (packed[at / 4] >> shift) & 0b11
+  packed[at / 4] ^= (code ^ ((code + u8(is_next)) % 3 + 1)) << shift
+}
+
+// The plain audit goes up the addresses, and all that a position leads to is below it. So the first
+// flaw that it meets is the lowest verdict that was changed.
+fn expect_flaw_at(packed: [u8], at: Address) {
+  forged = Table.from_packed(packed) else panic("every address has a verdict")
+  expect checked_verdict(forged, at) fails Flaw.wrong_verdict(at)
+  expect audit_in_pieces(packed, 16_384) fails Flaw.wrong_verdict(at)
+}
+
+test "a sound table passes, however it's cut into pieces" {
+  expect audit_in_pieces(solver.solve().packed(), each(61, 16_384, packed_size))
+    == Tally { fox_wins: 2_648_203, geese_win: 2_436_032, draws: 4_418_315 }
+}
+
 test "a wrong verdict is found, for a finished game or one that goes on" {
+  set_time_limit(120s)
   sound = solver.solve()
-  at = each(0, 137_211, position_count - 1)
-  expect checked_verdict(sound, at) == sound.verdict_at(at)
-
-  for code in 1..=3 {
-    var packed = copy sound.packed()
-    shift = 2 * (at % 4)
-    packed[at / 4] = (packed[at / 4] & ~(u8(0b11) << shift)) | (u8(code) << shift)
-    forged = Table.from_packed(packed) else panic("every address has a verdict")
-    if forged.verdict_at(at) == sound.verdict_at(at) { continue }
-    expect checked_verdict(forged, at) fails :wrong_verdict(_)
+  var places = [0, 137_211, position_count - 1].list()
+  for size in 1..=max_geese {
+    places.extend([flock_start(size, 0) - 1, flock_start(size, 0)])
   }
+
+  for at in places {
+    expect checked_verdict(sound, at) == sound.verdict_at(at)
+    for is_next in [false, true] {
+      var packed = copy sound.packed()
+      forge(edit packed, at, is_next)
+      expect_flaw_at(packed, at)
+    }
+  }
+}
+
+test "of several wrong verdicts, the lowest is named" (seed: u8) {
+  set_time_limit(120s)
+  var packed = copy solver.solve().packed(), rng = random.new(seed)
+
+  // Most addresses have six geese, so the lower ones get more than their share.
+  lowest = rng.below((position_count - 100) >> rng.below(6))
+  for at in [lowest, lowest + 1 + rng.below(40), lowest + 50 + rng.below(50)] {
+    forge(edit packed, at, rng.chance(0.5))
+  }
+
+  expect_flaw_at(packed, lowest)
 }

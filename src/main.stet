@@ -3,7 +3,7 @@ import cli
 import io
 import system
 import ./address { Address, position_count }
-import ./audit
+import ./audit { Audit }
 import ./board { Position, Side }
 import ./judge
 import ./notation
@@ -87,7 +87,9 @@ fn play(table: Table, position: Position, person: Side, seed: u64) {
 }
 
 fn check(table: Table) {
-  tally = audit.audit(table) catch flaw {
+  var audit = Audit.new()
+  for piece in table.packed().chunks(16_384) { audit.add(piece) }
+  tally = audit.finish() catch flaw {
     fail match flaw {
       :wrong_board(at) => panic("address {at} doesn't give its own board back")
       :wrong_verdict(at) => needs_solving("the verdict at address {at} is wrong")

@@ -4,6 +4,7 @@
 // holds, and the high bit that the geese do. One of them always does, so 00 means "not solved yet".
 import ./address { Address, position_count }
 import ./board { Flock, Points, Position, Side, all_points, each_point }
+import ./rows { spread }
 import ./rules { Verdict }
 
 pub const packed_size = position_count.ceil_div(4)
@@ -76,18 +77,6 @@ pub fn Table.fill_row(edit self, geese: Flock, turn: Side, row: Row) {
   })
 
   @bytes.store_le64(start / 4, @bytes.load_le64(start / 4) | (pairs << (2 * (start % 4))))
-}
-
-// Moves bit n to bit 2n.
-inline fn spread(points: u32) -> u64 {
-  claim every n in 0..32 { (result >> (2 * n)) & 0b11 == u64((points >> n) & 1) } by bits
-
-  var bits = u64(points)
-  bits = (bits | (bits << 16)) & 0x0000_ffff_0000_ffff
-  bits = (bits | (bits << 8)) & 0x00ff_00ff_00ff_00ff
-  bits = (bits | (bits << 4)) & 0x0f0f_0f0f_0f0f_0f0f
-  bits = (bits | (bits << 2)) & 0x3333_3333_3333_3333
-  (bits | (bits << 1)) & 0x5555_5555_5555_5555
 }
 
 // Moves bit 2n to bit n, and drops the odd bits.
