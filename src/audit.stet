@@ -4,7 +4,7 @@
 // then every verdict is exact, since no game goes on for ever. Every move leads to a lower row, so
 // the verdicts that a position needs have arrived by the time that it does.
 import ./address { Address, FlockSize, flock_count, flock_start, position_count, row_size }
-import ./blocks { Block, Link, lanes, low_point_count, low_points, span }
+import ./blocks { Block, Link, Links, lanes, low_point_count, low_points, span }
 import ./board { Direction, Points, Position, Side, each_point, max_geese, only, point_count }
 import ./rows { Row }
 import ./rules { geese_to_draw }
@@ -263,27 +263,23 @@ inline fn best_advances(block: Block, fox_rows: [Row], edit best: [Row]) {
   }
 
   own = fox_rows[block.start()..][..span]
-  for link in low_advances[low_size].links[..low_advances[low_size].count] {
-    best[Int(link.before)] &= own[Int(link.after)]
-  }
+  for link in low_advances[low_size].all() { best[Int(link.before)] &= own[Int(link.after)] }
 }
 
-data LowAdvances { count: Int, links: [Link; 630] }
-
 // Every advance by a low goose, for each number of low geese.
-const low_advances: [LowAdvances; 7] = list_low_advances()
+const low_advances: [Links; 7] = list_low_advances()
 
-fn list_low_advances() -> [LowAdvances; 7] {
-  var all = [LowAdvances { count: 0, links: [Link { before: 0, after: 0 }; 630] }; 7]
+fn list_low_advances() -> [Links; 7] {
+  var all = [Links.of([]); 7]
   for low_size, edit list in all {
+    var links = List<Link>()
     for direction in advances {
       each_point(direction.starts & low_points, goose => {
-        for link in blocks.links(low_size, only(goose), only(goose + direction.offset)) {
-          list.links[list.count] = link
-          list.count += 1
-        }
+        links.extend(blocks.links(low_size, only(goose), only(goose + direction.offset)))
       })
     }
+
+    list = Links.of(links)
   }
 
   all

@@ -28,6 +28,20 @@ pub data Block { size: FlockSize, high: Points }
 // Pairs a flock's place in its own block with the place of the flock that a change makes of it.
 pub data Link { before: Place, after: Place }
 
+// A list of links with no pointer in it, so that a constant needs no work when the program starts.
+pub type Links { count: Int, items: [Link; max_links] } where 0 <= count <= max_links
+
+// Enough for all of the moves within a block.
+const max_links = 630
+
+pub fn Links.of(links: [Link]) -> Links {
+  var items = [Link { before: 0, after: 0 }; max_links]
+  items[..links.size].copy_from(links)
+  Links { count: links.size, items }
+}
+
+pub inline fn Links.all(self) -> [Link] { @items[..@count] }
+
 pub fn Block.first(size: FlockSize) -> Block { Block { size, high: 0 } }
 
 // Returns the block of the same size that has the next ranks.
@@ -57,7 +71,9 @@ pub inline fn low_geese(low_size: FlockSize, place: Int) -> Points {
 
 // Links each flock that has this point free to the one that has a goose added there.
 pub inline fn additions(low_size: FlockSize, point: LowPoint) -> [Link] {
-  addition_links[low_size].by_point[point][..addition_links[low_size].count]
+  require low_size < max_geese
+
+  addition_links[low_size][point].all()
 }
 
 // Lists what a change makes of each set of low geese that has the points in `taken`, and lacks
@@ -88,18 +104,12 @@ fn list_low_sets() -> [LowSets; 7] {
   sets
 }
 
-data Additions { count: Int, by_point: [[Link; 126]; low_point_count] }
+const addition_links: [[Links; low_point_count]; 6] = list_additions()
 
-const addition_links: [Additions; 7] = list_additions()
-
-fn list_additions() -> [Additions; 7] {
-  var all = [Additions { count: 0, by_point: [[Link { before: 0, after: 0 }; 126]; 10] }; 7]
-  for low_size in 0..max_geese {
-    for point in 0..low_point_count {
-      found = links(low_size, 0, only(point))
-      all[low_size].count = found.size
-      all[low_size].by_point[point][..found.size].copy_from(found)
-    }
+fn list_additions() -> [[Links; low_point_count]; 6] {
+  var all = [[Links.of([]); low_point_count]; 6]
+  for low_size, edit by_point in all {
+    for point, edit list in by_point { list = Links.of(links(low_size, 0, only(point))) }
   }
 
   all

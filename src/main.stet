@@ -68,7 +68,7 @@ fn run(command: Command, path: Path) {
 }
 
 fn solve(path: Path) {
-  save(path, solver.solve())
+  save(path, add => solver.solve_in_pieces(add))
   size = table_file.file_size.with_commas()
   Console.print("Solved {position_count.with_commas()} positions, and saved them in {size} bytes.")
 }
@@ -102,8 +102,9 @@ fn check(table: Table) {
   Console.print("  drawn          {tally.draws.with_commas().pad_start(9)}")
 }
 
-fn save(path: Path, table: Table) {
-  io.save(path, table_file.encode(table)) catch e {
+// Saves the packed verdicts that `fill` passes to its argument.
+fn save(path: Path, fill: fn(fn([u8]) fails io.Error) fails io.Error) {
+  io.save_with(path, add => table_file.write(add, fill)) catch e {
     fail Stop { exit_code: failed, message: "{e}" }
   }
 }

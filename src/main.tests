@@ -88,7 +88,11 @@ test "a table that's missing or cut short is refused" with scenarios {
 
 // This stands in for the solve command, so that each of the many runs needn't solve the game.
 fn save_blank_table() -> u8 {
-  save("foxgeese.table", Table.unsolved()) catch stop { return stop.exit_code }
+  blank = List.filled(verdicts.packed_size, u8(0))
+  save("foxgeese.table", add => for piece in blank.chunks(16_384) { add(piece) }) catch stop {
+    return stop.exit_code
+  }
+
   0
 }
 

@@ -1,6 +1,7 @@
 import random
 import ./model { Model, random_position }
 import ./notation { position_text }
+import ./plain_solver
 import ./rules { Verdict }
 
 test "verdicts agree with a plain exhaustive search on small endings" {
@@ -22,4 +23,9 @@ test "verdicts agree with a plain exhaustive search on small endings" {
 
 test "the opening is a draw, so either side can be played from it" {
   expect solve().verdict(board.opening) == :draw
+}
+
+test "every verdict is the plain solver's" {
+  set_time_limit(120s)
+  expect solve().packed() == plain_solver.solve().bytes[..verdicts.packed_size]
 }

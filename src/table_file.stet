@@ -16,11 +16,16 @@ pub table Problem | message: LogLine {
   damaged         | "the table is damaged"
 }
 
-pub fn encode(table: Table) -> List<u8> {
-  var bytes = copy signature.bytes
-  bytes.extend(table.packed())
-  bytes.put_le32(crc.crc32(0, bytes))
-  bytes
+// Passes a whole file to `add`, with the packed verdicts that `fill` passes to its own argument.
+pub fn write<E>(add: fn([u8]) fails E, fill: fn(fn([u8]) fails E) fails E) {
+  var checksum = crc.crc32(0, signature)
+  add(signature)
+  fill(piece => {
+    checksum = crc.crc32(checksum, piece)
+    add(piece)
+  })
+
+  add(checksum.le_bytes())
 }
 
 pub fn decode(bytes: [u8]) -> Table {

@@ -1,4 +1,5 @@
-import ./board { has }
+import ./board { Points, all_points, each_point, has }
+import ./plain_solver { Row, Rows }
 
 test "a row reads back, whole or an address at a time, and spills into no other" (
   at: Address,
@@ -7,10 +8,11 @@ test "a row reads back, whole or an address at a time, and spills into no other"
 ) {
   Position { geese, turn, .. } = address.position_at(at)
   row = Row { fox_holds, geese_hold: ~fox_holds | draws }
-  var table = Table.unsolved()
+  var table = Rows.unsolved()
   table.fill_row(geese, turn, row)
 
   free = all_points & ~geese
+  packed = Table { bytes: table.bytes[..packed_size] }
   expect table.row(geese, turn)
     == Row { fox_holds: row.fox_holds & free, geese_hold: row.geese_hold & free }
   each_point(free, fox => {
@@ -22,16 +24,38 @@ test "a row reads back, whole or an address at a time, and spills into no other"
       :fox_wins
     }
 
-    expect table.verdict(Position { geese, fox, turn }) == expected
+    expect packed.verdict(Position { geese, fox, turn }) == expected
   })
 
-  expect table.bytes[max(at / 4 - 16, 0)..min(at / 4 + 16, padded_size)].sum(b => b.count_ones())
-    == (row.fox_holds & free).count_ones() + (row.geese_hold & free).count_ones()
+  expect table.bytes[max(at / 4 - 16, 0)..min(at / 4 + 16, table.bytes.size)].sum(
+    b => b.count_ones()
+  ) == (row.fox_holds & free).count_ones() + (row.geese_hold & free).count_ones()
 }
 
 test "a row is read without its neighbors" {
-  var table = Table.unsolved()
+  var table = Rows.unsolved()
   table.fill_row(0b111, :fox, Row { fox_holds: all_points, geese_hold: all_points })
   expect table.row(0b111, :geese) == Row { fox_holds: 0, geese_hold: 0 }
   expect table.row(0b1011, :geese) == Row { fox_holds: 0, geese_hold: 0 }
+}
+
+test "a piece is complete if each of its addresses has a verdict" (piece: List<u8>, is_last: Bool) {
+  at = if is_last { packed_size - piece.size } else { 0 }
+  var expected = true
+  for slot in 0..4 * piece.size {
+    has_verdict = (piece[slot / 4] >> (2 * (slot % 4))) & 0b11 != 0
+    if has_verdict != (4 * at + slot < position_count) { expected = false }
+  }
+
+  expect is_complete(piece, at) == expected
+}
+
+test "a gap is found wherever it is in a long piece" {
+  var piece = List.filled(300, u8(0b01_10_11_01))
+  expect is_complete(piece, 0)
+  for slot in 0..4 * piece.size {
+    piece[slot / 4] &= ~(u8(0b11) << (2 * (slot % 4)))
+    expect not is_complete(piece, 0)
+    piece[slot / 4] = 0b01_10_11_01
+  }
 }
