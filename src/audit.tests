@@ -25,22 +25,23 @@ fn expect_flaw_at(packed: [u8], at: Address) {
 }
 
 test "a sound table passes, however it's cut into pieces" {
-  expect audit_in_pieces(solver.solve().packed(), each(61, 16_384, packed_size))
+  expect audit_in_pieces(solver.packed_verdicts(), each(61, 16_384, packed_size))
     == Tally { fox_wins: 2_648_203, geese_win: 2_436_032, draws: 4_418_315 }
 }
 
 test "a wrong verdict is found, for a finished game or one that goes on" {
   set_time_limit(120s)
-  sound = solver.solve()
+  sound = solver.packed_verdicts()
+  table = solver.solve()
   var places = [0, 137_211, position_count - 1].list()
   for size in 1..=max_geese {
     places.extend([flock_start(size, 0) - 1, flock_start(size, 0)])
   }
 
   for at in places {
-    expect checked_verdict(sound, at) == sound.verdict_at(at)
+    expect checked_verdict(table, at) == table.verdict_at(at)
     for is_next in [false, true] {
-      var packed = copy sound.packed()
+      var packed = copy sound
       forge(edit packed, at, is_next)
       expect_flaw_at(packed, at)
     }
@@ -49,7 +50,7 @@ test "a wrong verdict is found, for a finished game or one that goes on" {
 
 test "of several wrong verdicts, the lowest is named" (seed: u8) {
   set_time_limit(120s)
-  var packed = copy solver.solve().packed(), rng = random.new(seed)
+  var packed = solver.packed_verdicts(), rng = random.new(seed)
 
   // Most addresses have six geese, so the lower ones get more than their share.
   lowest = rng.below((position_count - 100) >> rng.below(6))

@@ -5,6 +5,11 @@ import ./notation { move_text, position_text, verdict_text }
 import ./rules
 import ./verdicts { Table }
 
+// Lists the positions whose verdicts the report needs.
+pub fn needs(position: Position) -> List<Position> {
+  rules.moves(position).map(move => rules.after(position, move)) + [position]
+}
+
 // Gives the position's verdict, and then each legal move's, with the best moves first.
 pub fn report(table: Table, position: Position) -> Text {
   var text = notation.drawing(position)

@@ -7,10 +7,11 @@ import ./audit { Audit }
 import ./board { Position, Side }
 import ./judge
 import ./notation
+import ./saved_table
 import ./session
 import ./solver
 import ./table_file
-import ./verdicts { Table }
+import ./verdicts { Excerpt, Table }
 
 // Solves a small game of fox and geese, judges its positions, and plays it against you.
 data Options {
@@ -52,7 +53,7 @@ fn main() -> u8 {
 fn run(command: Command, path: Path) {
   match command {
     :solve => solve(path)
-    :check => check(load(path))
+    :check => check(path)
     :play(options) => {
       position = if options.from is some(text) { read_position(text) } else { board.opening }
       seed = options.seed else u64(Random.below(1 << 62))
@@ -60,10 +61,7 @@ fn run(command: Command, path: Path) {
         fail Stop { exit_code: failed, message: "{e}" }
       }
     }
-    :judge(text) => {
-      position = read_position(text)
-      show(judge.report(load(path), position))
-    }
+    :judge(text) => report_on(path, read_position(text))
   }
 }
 
@@ -86,9 +84,15 @@ fn play(table: Table, position: Position, person: Side, seed: u64) {
   }
 }
 
-fn check(table: Table) {
+fn report_on(path: Path, position: Position) {
+  var excerpt = Excerpt.of(judge.needs(position))
+  reading(() => saved_table.scan(path, (piece, at) => excerpt.take_from(piece, at)))
+  show(judge.report(:excerpt(excerpt), position))
+}
+
+fn check(path: Path) {
   var audit = Audit.new()
-  for piece in table.packed().chunks(16_384) { audit.add(piece) }
+  reading(() => saved_table.scan(path, (piece, _) => audit.add(piece)))
   tally = audit.finish() catch flaw {
     fail match flaw {
       :wrong_board(at) => panic("address {at} doesn't give its own board back")
@@ -110,12 +114,18 @@ fn save(path: Path, fill: fn(fn([u8]) fails io.Error) fails io.Error) {
 }
 
 fn load(path: Path) -> Table {
-  bytes = io.read(path, max_bytes: table_file.file_size) catch e {
-    if e.reason is :missing { fail needs_solving("{e}") }
-    fail Stop { exit_code: failed, message: "{e}" }
-  }
+  reading(() => table_file.decode(io.read(path, max_bytes: table_file.file_size)))
+}
 
-  table_file.decode(bytes) catch problem { fail needs_solving("{problem.message}") }
+// Words the ways in which reading a table can fail.
+fn reading<T: Owned>(read_table: fn() -> T fails io.Error | table_file.Problem) -> T {
+  read_table() catch failure {
+    fail match failure {
+      io.Error(e) if e.reason is :missing => needs_solving("{e}")
+      io.Error(e) => Stop { exit_code: failed, message: "{e}" }
+      table_file.Problem(problem) => needs_solving("{problem.message}")
+    }
+  }
 }
 
 fn needs_solving(reason: Str) -> Stop {

@@ -1,5 +1,7 @@
 // These tests run the real main on a simulated machine.
-import server/scenarios { CommandResult, check_all_or_nothing, run_command, write_file }
+import server/scenarios {
+  CommandResult, check_all_or_nothing, read_file_bytes, run_command, write_file,
+}
 
 fn with_tool(scene: fn()) { scenarios.run(main, autostart: false, scene) }
 
@@ -83,6 +85,18 @@ test "a table that's missing or cut short is refused" with scenarios {
     write_file("short", "FOXGEES1")
     expect run_command("judge 0 --table short")
       == refusal(1, "it's the wrong size for a table. {advice}")
+  })
+}
+
+test "no command believes a table that's damaged far from what it needs" with scenarios {
+  with_table(() => {
+    var bytes = read_file_bytes("foxgeese.table") else panic("the table was saved")
+    bytes[1_000_000] ^= 1
+    write_file("foxgeese.table", bytes)
+    for command in ["judge 0", "check", "play --from 137211"] {
+      expect run_command(command)
+        == refusal(1, "the table is damaged. Run `foxgeese solve` to make a new table.")
+    }
   })
 }
 

@@ -20,9 +20,13 @@ const batch_size = 512
 const piece_size = 16_384
 
 pub fn solve() -> Table {
+  Table.from_packed(packed_verdicts()) else panic("the solver left a gap")
+}
+
+pub fn packed_verdicts() -> List<u8> {
   var packed = List<u8>()
   solve_in_pieces(piece => packed.extend(piece))
-  Table.from_packed(packed) else panic("the solver left a gap")
+  packed
 }
 
 // Passes the packed verdicts to `add`, in order.

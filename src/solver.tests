@@ -27,5 +27,5 @@ test "the opening is a draw, so either side can be played from it" {
 
 test "every verdict is the plain solver's" {
   set_time_limit(120s)
-  expect solve().packed() == plain_solver.solve().bytes[..verdicts.packed_size]
+  expect packed_verdicts() == plain_solver.solve().bytes[..verdicts.packed_size]
 }

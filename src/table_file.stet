@@ -34,3 +34,40 @@ pub fn decode(bytes: [u8]) -> Table {
   if bytes.load_le32(checksum_at) != crc.crc32(0, bytes[..checksum_at]) { fail Problem.damaged }
   Table.from_packed(bytes[signature.size..checksum_at]) else fail Problem.damaged
 }
+
+// Checks a file as `decode` does, but as its pieces are read, in order.
+pub type Checker {
+  at: Size = 0,
+  // The signature and the checksum, as the file has them.
+  head: List<u8> = [],
+  tail: List<u8> = [],
+  checksum: u32 = 0,
+  is_complete: Bool = true,
+}
+
+pub fn Checker.new() -> Checker { Checker {} }
+
+// Takes the next piece, and passes any verdicts in it to `visit`, with the number of packed bytes
+// before them. They mustn't be believed until `finish` has succeeded.
+pub fn Checker.add(edit self, piece: [u8], visit: fn([u8], Size)) {
+  require @at + piece.size <= file_size
+
+  start = (signature.size - @at).clamp(0, piece.size)
+  end = (checksum_at - @at).clamp(0, piece.size)
+  @head.extend(piece[..start])
+  @tail.extend(piece[end..])
+  @checksum = crc.crc32(@checksum, piece[..end])
+  if start < end {
+    packed_at = @at + start - signature.size
+    @is_complete = @is_complete and verdicts.is_complete(piece[start..end], packed_at)
+    visit(piece[start..end], packed_at)
+  }
+
+  @at += piece.size
+}
+
+pub fn Checker.finish(self) {
+  if @head != signature.bytes { fail Problem.not_a_table }
+  if @at != file_size { fail Problem.wrong_size }
+  if @tail.load_le32(0) != @checksum or not @is_complete { fail Problem.damaged }
+}

@@ -8,13 +8,19 @@ import ./rules { Verdict }
 
 pub const packed_size = position_count.ceil_div(4)
 
-pub type Table { bytes: List<u8> } where bytes.size == packed_size
+type Packed = List<u8> where it.size == packed_size
+
+// Most commands need only a few verdicts, and memory takes longer to set up than they do to find.
+pub type Table = whole(Packed) | excerpt(Excerpt)
+
+// The verdicts at some chosen addresses, which are picked out of the table's pieces as they go by.
+pub type Excerpt { addresses: List<Address>, codes: List<u8> } where codes.size == addresses.size
 
 // Returns none if these bytes leave an address unsolved.
 pub fn Table.from_packed(take packed: List<u8>) -> Table? {
   require packed.size == packed_size
 
-  if is_complete(packed, 0) { Table { bytes: packed } } else { none }
+  if is_complete(packed, 0) { :whole(packed) } else { none }
 }
 
 // Says whether a piece of the packed verdicts, which starts at byte `at`, has none missing.
@@ -35,17 +41,41 @@ simd fn has_no_gap(bytes: [u8]) -> Bool {
   solved & 0b1010_1010 == 0b1010_1010
 }
 
-pub fn Table.packed(self) -> [u8] { @bytes }
-
 pub fn Table.verdict(self, position: Position) -> Verdict {
   @verdict_at(address.address_of(position))
 }
 
 pub fn Table.verdict_at(self, at: Address) -> Verdict {
-  match (@bytes[at / 4] >> (2 * (at % 4))) & 0b11 {
+  code = match self {
+    :whole(packed) => code_in(packed[at / 4], at)
+    :excerpt(excerpt) => excerpt.code_at(at)
+  }
+
+  match code {
     0b01 => :fox_wins
     0b10 => :geese_win
     0b11 => :draw
-    else => panic("a position was looked up before it was solved")
+    else => panic("a position was looked up before it was solved or read")
   }
 }
+
+pub fn Excerpt.of(positions: [Position]) -> Excerpt {
+  var addresses = positions.map(position => address.address_of(position))
+  addresses.sort()
+  Excerpt { codes: List.filled(addresses.size, u8(0)), addresses }
+}
+
+// Picks its verdicts out of a piece of the packed ones, which starts at byte `at`.
+pub fn Excerpt.take_from(edit self, piece: [u8], at: Size) {
+  for i in @addresses.partition_point(wanted => wanted / 4 < at)..@addresses.size {
+    byte = piece.get(@addresses[i] / 4 - at) else return
+    @codes[i] = code_in(byte, @addresses[i])
+  }
+}
+
+fn Excerpt.code_at(self, at: Address) -> u8 {
+  i = @addresses.partition_point(wanted => wanted < at)
+  if @addresses.get(i) == at { @codes[i] } else { 0 }
+}
+
+fn code_in(byte: u8, at: Address) -> u8 { (byte >> (2 * (at % 4))) & 0b11 }

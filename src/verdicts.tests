@@ -1,5 +1,6 @@
 import ./board { Points, all_points, each_point, has }
 import ./plain_solver { Row, Rows }
+import ./solver
 
 test "a row reads back, whole or an address at a time, and spills into no other" (
   at: Address,
@@ -12,7 +13,7 @@ test "a row reads back, whole or an address at a time, and spills into no other"
   table.fill_row(geese, turn, row)
 
   free = all_points & ~geese
-  packed = Table { bytes: table.bytes[..packed_size] }
+  packed = Table.whole(copy table.bytes[..packed_size])
   expect table.row(geese, turn)
     == Row { fox_holds: row.fox_holds & free, geese_hold: row.geese_hold & free }
   each_point(free, fox => {
@@ -57,5 +58,22 @@ test "a gap is found wherever it is in a long piece" {
     piece[slot / 4] &= ~(u8(0b11) << (2 * (slot % 4)))
     expect not is_complete(piece, 0)
     piece[slot / 4] = 0b01_10_11_01
+  }
+}
+
+test "an excerpt has the whole table's verdicts" (wanted: List<Address>, extra_size: u16) {
+  packed = solver.packed_verdicts()
+  table = Table.whole(packed)
+  piece_size = 1000 + Int(extra_size)
+
+  // Two addresses are on either side of a cut, and one comes twice.
+  addresses = wanted + [4 * piece_size, 4 * piece_size - 1, 4 * piece_size, position_count - 1]
+  var excerpt = Excerpt.of(addresses.map(at => address.position_at(at)))
+  for at in 0..packed_size by piece_size {
+    excerpt.take_from(packed[at..].first_items(piece_size), at)
+  }
+
+  for at in addresses {
+    expect Table.excerpt(excerpt).verdict_at(at) == table.verdict_at(at)
   }
 }

@@ -31,3 +31,13 @@ grep -qF 'the verdict at address 0 is wrong' refusal
 printf 'c3-c2\n' | "$PROGRAM" play --from 137211 > game
 grep -qF 'Move 1, c3-c2, lost the game. c3-d2 would have drawn.' game
 grep -qF 'Game over: the fox wins.' game
+
+# A table may come through a pipe, and one that's too long is refused.
+"$PROGRAM" judge 137211 > judged
+mkfifo pipe
+cat foxgeese.table > pipe &
+"$PROGRAM" judge 137211 --table pipe | diff judged -
+cat foxgeese.table judged > long
+code=0
+"$PROGRAM" judge 137211 --table long || code=$?
+test "$code" -eq 1
