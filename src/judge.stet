@@ -6,9 +6,7 @@ import ./rules
 import ./verdicts { Table }
 
 // Lists the positions whose verdicts the report needs.
-pub fn needs(position: Position) -> List<Position> {
-  rules.moves(position).map(move => rules.after(position, move)) + [position]
-}
+pub fn needs(position: Position) -> List<Position> { rules.next_positions(position) + [position] }
 
 // Gives the position's verdict, and then each legal move's, with the best moves first.
 pub fn report(table: Table, position: Position) -> Text {

@@ -7,11 +7,11 @@ import ./audit { Audit }
 import ./board { Position, Side }
 import ./judge
 import ./notation
-import ./saved_table
+import ./saved_table { SavedTable }
 import ./session
 import ./solver
 import ./table_file
-import ./verdicts { Excerpt, Table }
+import ./verdicts { Excerpt }
 
 // Solves a small game of fox and geese, judges its positions, and plays it against you.
 data Options {
@@ -57,7 +57,8 @@ fn run(command: Command, path: Path) {
     :play(options) => {
       position = if options.from is some(text) { read_position(text) } else { board.opening }
       seed = options.seed else u64(Random.below(1 << 62))
-      play(load(path), position, options.side, seed) catch io.Error(e) {
+      saved = reading(() => SavedTable.open(path))
+      play(saved, position, options.side, seed) catch io.Error(e) {
         fail Stop { exit_code: failed, message: "{e}" }
       }
     }
@@ -71,17 +72,21 @@ fn solve(path: Path) {
   Console.print("Solved {position_count.with_commas()} positions, and saved them in {size} bytes.")
 }
 
-fn play(table: Table, position: Position, person: Side, seed: u64) {
-  var (talk, greeting) = session.start(table, position, person, seed)
+fn play(take saved: SavedTable, position: Position, person: Side, seed: u64) {
+  saved.fetch(session.needs_to_start(position, person))
+  var (talk, text) = session.start(saved.table, position, person, seed)
   var input = io.stdin()
-  io.write_stdout(greeting)
   while not talk.is_over {
-    io.write_stdout(talk.prompt())
-    line = input.read_line()
-    io.write_stdout(
-      if line is some(typed) { talk.answer(table, typed) } else { "\n{talk.leave()}" }
-    )
+    io.write_stdout(text + talk.prompt())
+    if input.read_line() is some(typed) {
+      saved.fetch(talk.needs(typed))
+      text = talk.answer(saved.table, typed)
+    } else {
+      text = "\n{talk.leave()}"
+    }
   }
+
+  io.write_stdout(text)
 }
 
 fn report_on(path: Path, position: Position) {
@@ -111,10 +116,6 @@ fn save(path: Path, fill: fn(fn([u8]) fails io.Error) fails io.Error) {
   io.save_with(path, add => table_file.write(add, fill)) catch e {
     fail Stop { exit_code: failed, message: "{e}" }
   }
-}
-
-fn load(path: Path) -> Table {
-  reading(() => table_file.decode(io.read(path, max_bytes: table_file.file_size)))
 }
 
 // Words the ways in which reading a table can fail.

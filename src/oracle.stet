@@ -19,6 +19,17 @@ pub fn best_moves(table: Table, position: Position) -> List<Move> {
   moves.filter(move => worth(table, position, move) == best)
 }
 
+// Lists the positions whose verdicts `choose` needs: those after each move, and after each reply.
+pub fn needs(position: Position) -> List<Position> {
+  var found = List<Position>()
+  for next in rules.next_positions(position) {
+    found.push(next)
+    found.append(rules.next_positions(next))
+  }
+
+  found
+}
+
 // Returns none if the game is over.
 pub fn choose(table: Table, position: Position, edit rng: random.Rng) -> Move? {
   claim (result is none) == rules.moves(position).is_empty()

@@ -39,6 +39,11 @@ pub fn moves(position: Position) -> List<Move> {
   found
 }
 
+// Lists the positions that the legal moves lead to.
+pub fn next_positions(position: Position) -> List<Position> {
+  moves(position).map(move => after(position, move))
+}
+
 pub fn is_legal(position: Position, move: Move) -> Bool {
   claim result == is_allowed(position, move.from, move.to)
 

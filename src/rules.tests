@@ -3,8 +3,7 @@ import ./model { Model, random_position }
 import ./notation { parse_position, position_text }
 
 fn successors(text: Str) -> List<Text> {
-  position = parse_position(text)
-  moves(position).map(move => position_text(after(position, move)))
+  next_positions(parse_position(text)).map(next => position_text(next))
 }
 
 test "a goose steps down a line, and never sideways or back" {

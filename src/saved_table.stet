@@ -1,6 +1,10 @@
 // Reads the table's file without holding it in memory. All of it is checked every time.
+import crc
 import io
+import ./board { Position }
+import ./solver
 import ./table_file { Checker, file_size }
+import ./verdicts { Excerpt, Table }
 
 // A larger buffer makes fewer calls, but loses more than that to page faults and cache misses.
 const buffer_size = 16_384
@@ -19,6 +23,67 @@ pub fn scan(path: Path, visit: fn([u8], Size)) {
   }
 
   checker.finish()
+}
+
+// During a game, the file is read again a page at a time.
+const page_size = 4096
+
+// A table that has been checked, and whose verdicts are fetched as a game needs them.
+pub type SavedTable {
+  file: io.File,
+  // The checksum of the bytes before each page, and then of them all.
+  checksums: List<u32>,
+  // It has at least the verdicts that were last fetched.
+  pub readonly table: Table,
+}
+
+pub fn SavedTable.open(path: Path) -> SavedTable {
+  file = io.open(path)
+  if not is_ordinary(file) {
+    table = table_file.decode(file.read_all(max_bytes: file_size))
+    return SavedTable { file, checksums: [], table }
+  }
+
+  var checker = Checker.new(), checksums: List<u32> = [0]
+  each_piece(file, piece => {
+    for page in piece.chunks(page_size) {
+      checker.add(page, (_, _) => {})
+      checksums.push(checker.checksum)
+    }
+  })
+
+  checker.finish()
+  SavedTable { file, checksums, table: :excerpt(Excerpt.of([])) }
+}
+
+// If the file has been overwritten or can't be read any more, this solves the game again, so that
+// an oracle that has gloated still wins.
+pub fn SavedTable.fetch(edit self, positions: [Position]) {
+  if @table is :whole(_) or positions.is_empty() { return }
+  @table = if @read_excerpt(positions) is some(excerpt) {
+    :excerpt(excerpt)
+  } else {
+    solver.solve()
+  }
+}
+
+// Returns none unless each page is as it was when the file was checked.
+fn SavedTable.read_excerpt(self, positions: [Position]) -> Excerpt? {
+  var excerpt = Excerpt.of(positions), buffer = [u8(0); page_size], done = 0
+  while excerpt.next_byte(done) is some(wanted) {
+    page = (table_file.packed_at + wanted) / page_size
+    start = page * page_size
+    end = min(start + page_size, table_file.checksum_at)
+    size = @file.read_at(start, edit buffer[..end - start]) catch _ { return none }
+    if size < end - start { return none }
+    if crc.crc32(@checksums[page], buffer[..size]) != @checksums[page + 1] { return none }
+
+    first = max(start, table_file.packed_at)
+    excerpt.take_from(buffer[first - start..size], first - table_file.packed_at)
+    done = end - table_file.packed_at
+  }
+
+  excerpt
 }
 
 // Anything else, such as a pipe, is read whole.

@@ -4,6 +4,7 @@ import random
 import ./board { Position, Side }
 import ./game { Game, Slip }
 import ./notation { move_text, position_text }
+import ./oracle
 import ./rules { Move, Verdict }
 import ./taunts
 import ./verdicts { Table }
@@ -23,6 +24,11 @@ pub type Session {
   pub readonly is_over: Bool = false,
 }
 
+// Lists the positions whose verdicts `start` needs.
+pub fn needs_to_start(position: Position, person: Side) -> List<Position> {
+  if position.turn == person { [position] } else { oracle.needs(position) + [position] }
+}
+
 // Returns the session and its first words, which include the oracle's move if it goes first.
 pub fn start(table: Table, position: Position, person: Side, seed: u64) -> (Session, Text) {
   var session = Session { game: Game.new(position, person), rng: random.new(seed) }
@@ -31,6 +37,14 @@ pub fn start(table: Table, position: Position, person: Side, seed: u64) -> (Sess
 }
 
 pub fn Session.prompt(self) -> Text { "Move {@game.moves_made + 1}> " }
+
+// Lists the positions whose verdicts `answer` needs for this line.
+pub fn Session.needs(self, line: [u8]) -> List<Position> {
+  now = @game.position
+  move = notation.parse_move(line) else return []
+  if not rules.is_legal(now, move) { return [] }
+  oracle.needs(rules.after(now, move)) + rules.next_positions(now) + [now]
+}
 
 pub fn Session.answer(edit self, table: Table, line: [u8]) -> Text {
   require not @is_over
@@ -58,12 +72,12 @@ pub fn Session.leave(edit self) -> Text {
 
 // Says all that there is to say before the person's next move.
 fn Session.respond(edit self, table: Table) -> Text {
-  oracle = @game.person.opponent
+  side = @game.person.opponent
   was_gloating = @has_gloated
   var text = ""
   if not was_gloating and @game.is_lost(table) {
     @has_gloated = true
-    text.add(spoken(taunts.gloat(oracle, edit @rng)))
+    text.add(spoken(taunts.gloat(side, edit @rng)))
     text.add("{@blame()}\n\n")
   }
 
@@ -77,10 +91,10 @@ fn Session.respond(edit self, table: Table) -> Text {
   if rules.outcome(@game.position) is some(outcome) {
     @is_over = true
     text.add("Game over: {notation.verdict_text(outcome)}. {ending(@game.position)}\n")
-    if outcome == rules.win_for(oracle) { text.add(spoken(taunts.last_word(oracle))) }
+    if outcome == rules.win_for(side) { text.add(spoken(taunts.last_word(side))) }
     text.add(@review())
   } else if was_gloating {
-    text.add(spoken(taunts.needle(oracle, @game.moves_made)))
+    text.add(spoken(taunts.needle(side, @game.moves_made)))
   }
 
   text

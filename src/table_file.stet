@@ -7,7 +7,8 @@ import ./verdicts { Table, packed_size }
 // table would then give wrong verdicts.
 const signature = "FOXGEES1"
 
-const checksum_at = signature.size + packed_size
+pub const packed_at = signature.size
+pub const checksum_at = packed_at + packed_size
 pub const file_size = checksum_at + 4
 
 pub table Problem | message: LogLine {
@@ -32,7 +33,7 @@ pub fn decode(bytes: [u8]) -> Table {
   if not bytes.starts_with(signature) { fail Problem.not_a_table }
   if bytes.size != file_size { fail Problem.wrong_size }
   if bytes.load_le32(checksum_at) != crc.crc32(0, bytes[..checksum_at]) { fail Problem.damaged }
-  Table.from_packed(bytes[signature.size..checksum_at]) else fail Problem.damaged
+  Table.from_packed(bytes[packed_at..checksum_at]) else fail Problem.damaged
 }
 
 // Checks a file as `decode` does, but as its pieces are read, in order.
@@ -41,7 +42,8 @@ pub type Checker {
   // The signature and the checksum, as the file has them.
   head: List<u8> = [],
   tail: List<u8> = [],
-  checksum: u32 = 0,
+  // Of the bytes so far, apart from the tail.
+  pub readonly checksum: u32 = 0,
   is_complete: Bool = true,
 }
 
@@ -52,15 +54,15 @@ pub fn Checker.new() -> Checker { Checker {} }
 pub fn Checker.add(edit self, piece: [u8], visit: fn([u8], Size)) {
   require @at + piece.size <= file_size
 
-  start = (signature.size - @at).clamp(0, piece.size)
+  start = (packed_at - @at).clamp(0, piece.size)
   end = (checksum_at - @at).clamp(0, piece.size)
   @head.extend(piece[..start])
   @tail.extend(piece[end..])
   @checksum = crc.crc32(@checksum, piece[..end])
   if start < end {
-    packed_at = @at + start - signature.size
-    @is_complete = @is_complete and verdicts.is_complete(piece[start..end], packed_at)
-    visit(piece[start..end], packed_at)
+    before = @at + start - packed_at
+    @is_complete = @is_complete and verdicts.is_complete(piece[start..end], before)
+    visit(piece[start..end], before)
   }
 
   @at += piece.size

@@ -73,6 +73,12 @@ pub fn Excerpt.take_from(edit self, piece: [u8], at: Size) {
   }
 }
 
+// Returns the first of the packed bytes, from `at` on, that has one of its verdicts.
+pub fn Excerpt.next_byte(self, at: Size) -> Size? {
+  wanted = try @addresses.get(@addresses.partition_point(each => each / 4 < at))
+  wanted / 4
+}
+
 fn Excerpt.code_at(self, at: Address) -> u8 {
   i = @addresses.partition_point(wanted => wanted < at)
   if @addresses.get(i) == at { @codes[i] } else { 0 }

@@ -37,6 +37,10 @@ grep -qF 'Game over: the fox wins.' game
 mkfifo pipe
 cat foxgeese.table > pipe &
 "$PROGRAM" judge 137211 --table pipe | diff judged -
+wait
+cat foxgeese.table > pipe &
+printf 'c3-c2\n' | "$PROGRAM" play --from 137211 --table pipe | grep -qF 'Game over: the fox wins.'
+wait
 cat foxgeese.table judged > long
 code=0
 "$PROGRAM" judge 137211 --table long || code=$?
