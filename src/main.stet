@@ -41,13 +41,22 @@ const failed: u8 = 1
 const bad_usage: u8 = 2
 
 fn main() -> u8 {
-  options = cli.read<Options>("foxgeese") catch e { return cli.report(e) }
+  options =
+    plain_judge(Env.args()) else (cli.read<Options>("foxgeese") catch e { return cli.report(e) })
   path: Path = options.table?.path() else "foxgeese.table"
   run(options.command, path) catch stop {
     return io.report(stop.exit_code, "foxgeese: {system.unquoted_line(stop.message)}")
   }
 
   0
+}
+
+// `judge POSITION` is the command that's run most, and the full parser adds a twentieth to its
+// time.
+fn plain_judge(args: [system.Setting]) -> Options? {
+  [command, position] = args else return none
+  if command != "judge" or not position.contains("/") or position.starts_with("-") { return none }
+  Options { table: none, command: :judge("{position}") }
 }
 
 fn run(command: Command, path: Path) {

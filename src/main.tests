@@ -46,6 +46,14 @@ test "judge takes an address, and says when a game is over" with scenarios {
   })
 }
 
+test "the short way to read a judge command agrees with the full parser" with scenarios {
+  with_table(() => {
+    for text in ["GGGGG/..G../...../...../..F..:fox", "GG/F", "/", "é/", "137211", "-1", "-t/"] {
+      expect run_command("judge {text}") == run_command("--table foxgeese.table judge {text}")
+    }
+  })
+}
+
 test "a game is lost, gloated over and reviewed" with scenarios {
   with_table(() => {
     from = "...../...../..G../.F.../GG..G:geese"

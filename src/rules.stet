@@ -31,6 +31,7 @@ pub fn outcome(position: Position) -> Verdict? {
 // Lists the legal moves. A game that has ended has none.
 pub fn moves(position: Position) -> List<Move> {
   var found = List<Move>()
+  found.reserve(3 * board.max_geese)
   movers = if position.turn is :fox { only(position.fox) } else { position.geese }
   each_point(movers, from => {
     each_point(destinations(position, from), to => found.push(Move { from, to }))

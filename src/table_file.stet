@@ -19,11 +19,17 @@ pub table Problem | message: LogLine {
 
 // Passes a whole file to `add`, with the packed verdicts that `fill` passes to its own argument.
 pub fn write<E>(add: fn([u8]) fails E, fill: fn(fn([u8]) fails E) fails E) {
-  var checksum = crc.crc32(0, signature)
+  var checksum = crc.crc32(0, signature), written = packed_at
   add(signature)
   fill(piece => {
     checksum = crc.crc32(checksum, piece)
-    add(piece)
+
+    // With a cut here, a buffered save writes whole runs of pages. The system then caches the file
+    // in larger parts, and it's quicker to read.
+    cut = min(written.round_up(65_536) - written, piece.size)
+    add(piece[..cut])
+    add(piece[cut..])
+    written += piece.size
   })
 
   add(checksum.le_bytes())

@@ -35,10 +35,25 @@ pub fn is_complete(piece: [u8], at: Size) -> Bool {
   has_no_gap(piece[..piece.size - 1]) and last & spare == 0 and has_no_gap([last | spare])
 }
 
+// A verdict's high bit is set in `marks` unless both of its bits are zero.
 simd fn has_no_gap(bytes: [u8]) -> Bool {
-  var solved = u8(0xff)
-  for byte in bytes { solved &= byte | (byte +% byte) }
-  solved & 0b1010_1010 == 0b1010_1010
+  var marks = [[u64.max_value(); 8]; 4], at: Size = 0
+  while at + 256 <= bytes.size {
+    for row in 0..4 {
+      for k in 0..8 {
+        word = bytes.load_le64(at + 64 * row + 8 * k)
+        marks[row][k] &= word | (word <<% 1)
+      }
+    }
+
+    at += 256
+  }
+
+  var all = u64.max_value()
+  for k in 0..8 { all &= marks[0][k] & marks[1][k] & marks[2][k] & marks[3][k] }
+  var rest = u8(0xff)
+  for byte in bytes[at..] { rest &= byte | (byte <<% 1) }
+  all | 0x5555_5555_5555_5555 == u64.max_value() and rest | 0x55 == 0xff
 }
 
 pub fn Table.verdict(self, position: Position) -> Verdict {
