@@ -4,7 +4,7 @@
 // then every verdict is exact, since no game goes on for ever. Every move leads to a lower row, so
 // the verdicts that a position needs have arrived by the time that it does.
 import ./address { Address, FlockSize, flock_count, flock_start, position_count, row_size }
-import ./blocks { Block, Link, Links, lanes, low_point_count, low_points, span }
+import ./blocks { Block, Link, Links, in_ring, lanes, low_points, low_point_count, ring_size, span }
 import ./board { Direction, Points, Position, Side, each_point, max_geese, only, point_count }
 import ./rows { Row }
 import ./rules { geese_to_draw }
@@ -24,9 +24,9 @@ pub type Audit {
   // The bytes that have arrived and are still needed, and how many came before them.
   waiting: List<u8> = [],
   dropped: Size = 0,
-  // By rank, for the flocks of this size: the verdicts on the fox's turn. They have both bits on a
+  // A ring, for the flocks of this size: the verdicts on the fox's turn. They have both bits on a
   // goose's point, so that a move which the fox blocks is never the geese's choice.
-  fox_rows: List<Row> = List.filled(flock_count(max_geese) + span, u64(0)),
+  fox_rows: List<Row> = List.filled(ring_size + span, u64(0)),
   // The mirrored verdicts on the geese's turn, for this size and for the one below it.
   geese_rows: List<u64> = [],
   smaller_rows: List<u64> = [],
@@ -70,7 +70,8 @@ simd fn Audit.check_below(edit self, end: Int) {
   while @block is some(first) {
     size = first.size
     rank = first.start()
-    room = min(batch_size, (end - flock_start(size, rank)) / (2 * row_size(size)))
+    arrived = (end - flock_start(size, rank)) / (2 * row_size(size))
+    room = min(arrived, min(batch_size, ring_size - in_ring(rank)))
     if first.count() > room { return }
     if rank == 0 {
       swap(edit @smaller_rows, edit @geese_rows)
@@ -80,7 +81,7 @@ simd fn Audit.check_below(edit self, end: Int) {
     rest = batch.list_flocks(first, room)
     batch.check_addresses(size, rank)
     batch.unpack(@waiting, flock_start(size, rank) - 4 * @dropped, size)
-    batch.keep(edit @fox_rows[rank..], edit @geese_rows, size, rank)
+    batch.keep(edit @fox_rows[in_ring(rank)..], edit @geese_rows, size, rank)
     batch.apply_rules(first, @fox_rows, @smaller_rows)
     batch.check_verdicts()
     @block = if rest is none and size < max_geese { Block.first(size + 1) } else { rest }
@@ -246,7 +247,7 @@ inline fn best_advances(block: Block, fox_rows: [Row], edit best: [Row]) {
         high: block.high ^ only(goose) ^ only(goose + direction.offset),
       }
 
-      next = fox_rows[moved.start()..][..span]
+      next = fox_rows[in_ring(moved.start())..][..span]
       for at in 0..count by lanes {
         for k in 0..lanes { best[at + k] &= next[at + k] }
       }
@@ -255,22 +256,24 @@ inline fn best_advances(block: Block, fox_rows: [Row], edit best: [Row]) {
 
   for direction in advances {
     each_point(block.high & direction.leading_to(low_points), goose => {
-      next = fox_rows[Block { size: block.size, high: block.high ^ only(goose) }.start()..][..span]
+      next = fox_rows[
+        in_ring(Block { size: block.size, high: block.high ^ only(goose) }.start())..
+      ][..span]
       for link in blocks.additions(low_size, goose + direction.offset) {
         best[Int(link.before)] &= next[Int(link.after)]
       }
     })
   }
 
-  own = fox_rows[block.start()..][..span]
+  own = fox_rows[in_ring(block.start())..][..span]
   for link in low_advances[low_size].all() { best[Int(link.before)] &= own[Int(link.after)] }
 }
 
 // Every advance by a low goose, for each number of low geese.
-const low_advances: [Links; 7] = list_low_advances()
+const low_advances: [Links<630>; 7] = list_low_advances()
 
-fn list_low_advances() -> [Links; 7] {
-  var all = [Links.of([]); 7]
+fn list_low_advances() -> [Links<630>; 7] {
+  var all = [Links<630>.of([]); 7]
   for low_size, edit list in all {
     var links = List<Link>()
     for direction in advances {

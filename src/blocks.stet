@@ -29,13 +29,10 @@ pub data Block { size: FlockSize, high: Points }
 pub data Link { before: Place, after: Place }
 
 // A list of links with no pointer in it, so that a constant needs no work when the program starts.
-pub type Links { count: Int, items: [Link; max_links] } where 0 <= count <= max_links
+pub type Links<room> { count: Int, items: [Link; room] } where 0 <= count <= room
 
-// Enough for all of the moves within a block.
-const max_links = 630
-
-pub fn Links.of(links: [Link]) -> Links {
-  var items = [Link { before: 0, after: 0 }; max_links]
+pub fn Links.of<room>(links: [Link]) -> Links<room> {
+  var items = [Link { before: 0, after: 0 }; room]
   items[..links.size].copy_from(links)
   Links { count: links.size, items }
 }
@@ -62,6 +59,16 @@ pub inline fn Block.start(self) -> Size {
   top = Int(@high >> top_from)
   middle = Int((@high >> low_point_count) % (1 << (top_from - low_point_count)))
   Int(top_ranks[@size][top]) + Int(middle_ranks[@size - top.count_ones()][middle])
+}
+
+// No advance lowers a flock's rank by more than 116,032. So the rows that advances lead to can be
+// kept in a ring that's somewhat longer than that. It ends where a block does, so that none is
+// split.
+pub const ring_size = rank_of(0b01001_00001_00000_00000_00111)
+
+// Returns where a rank is in such a ring.
+pub inline fn in_ring(rank: Size) -> Size {
+  if rank < ring_size { rank } else { rank - ring_size }
 }
 
 // Returns the low geese of the flock at a place. Past the block's end, there are none.
@@ -104,10 +111,10 @@ fn list_low_sets() -> [LowSets; 7] {
   sets
 }
 
-const addition_links: [[Links; low_point_count]; 6] = list_additions()
+const addition_links: [[Links<126>; low_point_count]; 6] = list_additions()
 
-fn list_additions() -> [[Links; low_point_count]; 6] {
-  var all = [[Links.of([]); low_point_count]; 6]
+fn list_additions() -> [[Links<126>; low_point_count]; 6] {
+  var all = [[Links<126>.of([]); low_point_count]; 6]
   for low_size, edit by_point in all {
     for point, edit list in by_point { list = Links.of(links(low_size, 0, only(point))) }
   }

@@ -29,3 +29,22 @@ test "an addition links each flock that has the point free to the one with a goo
     }
   }
 }
+
+test "the ring ends where a block does, and no advance leads to a row that it has lost" {
+  expect flock_at(max_geese, ring_size) & low_points == 0b111
+  expect flock_count(max_geese) <= 2 * ring_size
+
+  // This allows for more moves than the board has lines, and for a batch that's stored ahead.
+  var longest = 0
+  for rank in 0..flock_count(max_geese) {
+    geese = flock_at(max_geese, rank)
+    board.each_point(geese, from => {
+      for to in max(from - 6, 0)..from {
+        if has(geese, to) { continue }
+        longest = max(longest, rank - rank_of(geese ^ only(from) ^ only(to)))
+      }
+    })
+  }
+
+  expect longest == 116_032 and longest + 4 * span < ring_size
+}

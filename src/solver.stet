@@ -6,7 +6,7 @@
 //
 // audit.stet checks this module's work, so the two mustn't share their code for the rules.
 import ./address { FlockSize, flock_count }
-import ./blocks { Block, Link, Links, lanes, low_point_count, low_points, span }
+import ./blocks { Block, Link, Links, in_ring, lanes, low_point_count, low_points, ring_size, span }
 import ./board { Direction, Points, all_points, each_point, max_geese, only, point_count, width }
 import ./packer { Packer }
 import ./rows { Row }
@@ -46,9 +46,9 @@ pub fn solve_in_pieces<E>(add: fn([u8]) fails E) {
 
 // The rows that later flocks will move to, by rank.
 type Solved {
-  // On the fox's turn, for this size of flock. They have both bits on a goose's point, so that a
-  // move which the fox blocks is never the geese's choice.
-  fox_turn: List<Row> = List.filled(flock_count(max_geese) + span, u64(0)),
+  // On the fox's turn, for this size of flock, in a ring. They have both bits on a goose's point,
+  // so that a move which the fox blocks is never the geese's choice.
+  fox_turn: List<Row> = List.filled(ring_size + span, u64(0)),
   // On the geese's turn, and mirrored, for this size and for the one below it. They have neither
   // bit on a goose's point, so that the fox never lands there.
   geese_turn: List<u64> = [],
@@ -66,17 +66,19 @@ simd fn solve_piece(first: Block, edit solved: Solved, edit packer: Packer) -> B
   var taken = [u64(0); batch_size + span], geese_turn = [u64(0); batch_size + span]
   var jumps = [u64(0); span], next: Block? = first, rank = first.start()
   while next is not none and packer.byte_count() < piece_size {
+    at = in_ring(rank)
+    room = min(batch_size, ring_size - at)
     var count = 0
-    while next is some(block) and count + block.count() <= batch_size {
+    while next is some(block) and count + block.count() <= room {
       edit block_taken = taken[count..count + span]
       edit best = geese_turn[count..count + span]
       if block.size < geese_to_draw {
-        fox_has_won(block, edit block_taken, edit best, edit solved.fox_turn[rank + count..])
+        fox_has_won(block, edit block_taken, edit best, edit solved.fox_turn[at + count..])
       } else {
         advance_high_geese(block, solved.fox_turn, edit block_taken, edit best)
         find_jumps(block, solved.smaller, block_taken, edit jumps)
         advance_to_low_points(block, solved.fox_turn, edit best)
-        settle(block, jumps, edit best, edit solved.fox_turn[rank + count..rank + count + span])
+        settle(block, jumps, edit best, edit solved.fox_turn[at + count..at + count + span])
       }
 
       count += block.count()
@@ -89,7 +91,7 @@ simd fn solve_piece(first: Block, edit solved: Solved, edit packer: Packer) -> B
       }
     }
 
-    fox_turn = solved.fox_turn[rank..rank + count]
+    fox_turn = solved.fox_turn[at..at + count]
     packer.add(first.size, edit taken[..count], edit geese_turn[..count], fox_turn)
     rank += count
   }
@@ -124,7 +126,7 @@ inline fn advance_high_geese(block: Block, fox_turn: [Row], edit taken: [Row], e
 
   while moves != 0 {
     moved = Block { ..block, high: block.high ^ high_changes[moves.trailing_zeros()] }
-    starts[move_count] = u32(moved.start())
+    starts[move_count] = u32(in_ring(moved.start()))
     move_count += 1
     moves &= moves - 1
   }
@@ -154,7 +156,7 @@ inline fn advance_to_low_points(block: Block, fox_turn: [Row], edit best: [Row])
   require best.size == span
 
   each_point(block.high & middle_row, goose => {
-    next = fox_turn[Block { ..block, high: block.high ^ only(goose) }.start()..][..span]
+    next = fox_turn[in_ring(Block { ..block, high: block.high ^ only(goose) }.start())..][..span]
     for link in crossings[block.low_size()][goose - low_point_count].all() {
       best[Int(link.before)] &= next[Int(link.after)]
     }
@@ -266,10 +268,10 @@ fn list_low_taken() -> [[u32; span]; 7] {
 }
 
 // The moves of a goose in the middle row, by the number of low geese and then by its column.
-const crossings: [[Links; width]; 7] = list_crossings()
+const crossings: [[Links<378>; width]; 7] = list_crossings()
 
-fn list_crossings() -> [[Links; width]; 7] {
-  var all = [[Links.of([]); width]; 7]
+fn list_crossings() -> [[Links<378>; width]; 7] {
+  var all = [[Links<378>.of([]); width]; 7]
   for low_size in 0..max_geese {
     each_point(middle_row, goose => {
       all[low_size][goose - low_point_count] = Links.of(advance_links(low_size, only(goose)))
@@ -280,10 +282,10 @@ fn list_crossings() -> [[Links; width]; 7] {
 }
 
 // The moves of the low geese, by their number and then by how many are in the second row.
-const low_advances: [[Links; width + 1]; 7] = list_low_advances()
+const low_advances: [[Links<378>; width + 1]; 7] = list_low_advances()
 
-fn list_low_advances() -> [[Links; width + 1]; 7] {
-  var all = [[Links.of([]); width + 1]; 7]
+fn list_low_advances() -> [[Links<378>; width + 1]; 7] {
+  var all = [[Links<378>.of([]); width + 1]; 7]
   for low_size, edit rounds in all {
     links = advance_links(low_size, low_points)
     for in_second_row, edit round in rounds {
