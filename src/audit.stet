@@ -129,11 +129,11 @@ inline fn Batch.list_flocks(edit self, first: Block, room: Int) -> Block? {
 // Checks that unranking gives each flock back.
 inline fn Batch.check_addresses(self, size: FlockSize, rank: Size) {
   var found = [u32(0); batch_size]
-  for at in 0..@count by 32 {
-    var ranks = [u32(0); 32]
-    for k in 0..32 { ranks[k] = u32(rank) + u32(at + k) }
+  for at in 0..@count by 64 {
+    var ranks = [u32(0); 64]
+    for k in 0..64 { ranks[k] = u32(rank) + u32(at + k) }
     flocks = address.flocks_at(size, ranks)
-    for k in 0..32 { found[at + k] = flocks[k] }
+    for k in 0..64 { found[at + k] = flocks[k] }
   }
 
   if found[..@count] == @flocks[..@count] { return }
