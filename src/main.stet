@@ -122,7 +122,14 @@ fn check(path: Path) {
 
 // Saves the packed verdicts that `fill` passes to its argument.
 fn save(path: Path, fill: fn(fn([u8]) fails io.Error) fails io.Error) {
-  io.save_with(path, add => table_file.write(add, fill)) catch e {
+  {
+    io.save_with(path, add => table_file.write(add, fill)) catch io.Error { reason: :invalid, .. } {
+      // A device, such as /dev/stdout, can only be saved to all at once.
+      var bytes = List<u8>()
+      table_file.write(piece => bytes.extend(piece), fill)
+      io.save(path, bytes)
+    }
+  } catch e {
     fail Stop { exit_code: failed, message: "{e}" }
   }
 }

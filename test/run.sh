@@ -45,3 +45,7 @@ cat foxgeese.table judged > long
 code=0
 "$PROGRAM" judge 137211 --table long || code=$?
 test "$code" -eq 1
+
+# A table may be saved to a device.
+"$PROGRAM" solve --table /dev/stdout | cat > printed
+head -c 2375650 printed | cmp - foxgeese.table
