@@ -4,7 +4,7 @@
 // then every verdict is exact, since no game goes on for ever. Every move leads to a lower row, so
 // the verdicts that a position needs have arrived by the time that it does.
 import ./address { Address, FlockSize, flock_count, flock_start, position_count, row_size }
-import ./blocks { Block, Link, Links, in_ring, lanes, low_points, low_point_count, ring_size, span }
+import ./blocks { Block, Link, Links, in_ring, lanes, low_point_count, low_points, ring_size, span }
 import ./board { Direction, Points, Position, Side, each_point, max_geese, only, point_count }
 import ./rows { Row }
 import ./rules { geese_to_draw }
@@ -242,11 +242,7 @@ inline fn best_advances(block: Block, fox_rows: [Row], edit best: [Row]) {
   // A high goose stays high, or joins the low ones, or a low goose moves.
   for direction in advances {
     each_point(block.high & direction.leading_to(~block.high & ~low_points), goose => {
-      moved = Block {
-        size: block.size,
-        high: block.high ^ only(goose) ^ only(goose + direction.offset),
-      }
-
+      moved = block.changed(only(goose) | only(goose + direction.offset))
       next = fox_rows[in_ring(moved.start())..][..span]
       for at in 0..count by lanes {
         for k in 0..lanes { best[at + k] &= next[at + k] }
@@ -256,9 +252,7 @@ inline fn best_advances(block: Block, fox_rows: [Row], edit best: [Row]) {
 
   for direction in advances {
     each_point(block.high & direction.leading_to(low_points), goose => {
-      next = fox_rows[
-        in_ring(Block { size: block.size, high: block.high ^ only(goose) }.start())..
-      ][..span]
+      next = fox_rows[in_ring(block.changed(only(goose)).start())..][..span]
       for link in blocks.additions(low_size, goose + direction.offset) {
         best[Int(link.before)] &= next[Int(link.after)]
       }
@@ -298,8 +292,7 @@ inline fn best_jumps(block: Block, smaller_rows: [u64], edit best: [Row]) {
   }
 
   each_point(block.high, goose => {
-    next =
-      smaller_rows[Block { size: block.size - 1, high: block.high ^ only(goose) }.start()..][..span]
+    next = smaller_rows[block.smaller(only(goose)).start()..][..span]
     for at in 0..count by lanes {
       for k in 0..lanes {
         best[at + k] |= rows.beyond(next[at + k], goose) & jump_starts[goose]
@@ -308,7 +301,7 @@ inline fn best_jumps(block: Block, smaller_rows: [u64], edit best: [Row]) {
   })
 
   if block.low_size() == 0 { return }
-  next = smaller_rows[Block { size: block.size - 1, high: block.high }.start()..][..span]
+  next = smaller_rows[block.smaller().start()..][..span]
   for goose in 0..low_point_count {
     if jump_starts[goose] == 0 { continue }
     for link in blocks.additions(block.low_size() - 1, goose) {

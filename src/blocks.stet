@@ -6,7 +6,7 @@
 // geese takes a whole block to another one, flock for flock, which suits vector instructions. A
 // change to the low geese reorders a block, in a way that's listed once for all blocks.
 import ./address { FlockSize, rank_of }
-import ./board { Point, Points, has, max_geese, only }
+import ./board { Point, Points, max_geese, only }
 
 pub const low_point_count = 10
 pub const low_points: Points = (1 << low_point_count) - 1
@@ -61,6 +61,17 @@ pub inline fn Block.start(self) -> Size {
   Int(top_ranks[@size][top]) + Int(middle_ranks[@size - top.count_ones()][middle])
 }
 
+// Returns the block of the same size in which these high points have been emptied or filled.
+pub inline fn Block.changed(self, points: Points) -> Block {
+  Block { size: @size, high: @high ^ points }
+}
+
+// Returns the block with one goose fewer, taken from this high point. With no point, it's a low
+// one.
+pub inline fn Block.smaller(self, eaten: Points = 0) -> Block {
+  Block { size: @size - 1, high: @high ^ eaten }
+}
+
 // No advance lowers a flock's rank by more than 116,032. So the rows that advances lead to can be
 // kept in a ring that's somewhat longer than that. It ends where a block does, so that none is
 // split.
@@ -83,13 +94,13 @@ pub inline fn additions(low_size: FlockSize, point: LowPoint) -> [Link] {
   addition_links[low_size][point].all()
 }
 
-// Lists what a change makes of each set of low geese that has the points in `taken`, and lacks
-// those in `added`.
-pub fn links(low_size: FlockSize, taken: Points, added: Points) -> List<Link> {
+// Links each set of low geese that can lose the points in `removed`, and gain those in `added`, to
+// the set that it becomes.
+pub fn links(low_size: FlockSize, removed: Points, added: Points) -> List<Link> {
   var found = List<Link>()
   for geese in low_sets[low_size].geese[..low_sets[low_size].count] {
-    if geese & (taken | added) != taken { continue }
-    found.push(Link { before: u8(rank_of(geese)), after: u8(rank_of(geese ^ taken ^ added)) })
+    if geese & (removed | added) != removed { continue }
+    found.push(Link { before: u8(rank_of(geese)), after: u8(rank_of(geese ^ removed ^ added)) })
   }
 
   found

@@ -1,4 +1,5 @@
 import ./address { flock_at, flock_count }
+import ./board { has }
 
 test "the blocks list every flock, in the order of its rank" {
   for size in 0..=max_geese {

@@ -1,4 +1,4 @@
-// The command line, and everything that touches a file or the terminal.
+// The command line, the terminal, and saving the table. saved_table.stet reads it.
 import cli
 import io
 import system

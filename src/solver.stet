@@ -125,7 +125,7 @@ inline fn advance_high_geese(block: Block, fox_turn: [Row], edit taken: [Row], e
   }
 
   while moves != 0 {
-    moved = Block { ..block, high: block.high ^ high_changes[moves.trailing_zeros()] }
+    moved = block.changed(high_changes[moves.trailing_zeros()])
     starts[move_count] = u32(in_ring(moved.start()))
     move_count += 1
     moves &= moves - 1
@@ -156,7 +156,7 @@ inline fn advance_to_low_points(block: Block, fox_turn: [Row], edit best: [Row])
   require best.size == span
 
   each_point(block.high & middle_row, goose => {
-    next = fox_turn[in_ring(Block { ..block, high: block.high ^ only(goose) }.start())..][..span]
+    next = fox_turn[in_ring(block.changed(only(goose)).start())..][..span]
     for link in crossings[block.low_size()][goose - low_point_count].all() {
       best[Int(link.before)] &= next[Int(link.after)]
     }
@@ -173,8 +173,7 @@ inline fn find_jumps(block: Block, smaller: [u64], taken: [Row], edit best: [Row
   }
 
   each_point(block.high & ~corners, goose => {
-    eaten = Block { size: block.size - 1, high: block.high ^ only(goose) }
-    next = smaller[eaten.start()..][..span]
+    next = smaller[block.smaller(only(goose)).start()..][..span]
     for at in 0..count by lanes {
       for k in 0..lanes {
         best[at + k] |= rows.beyond(next[at + k], goose) & jump_starts[goose]
@@ -183,7 +182,7 @@ inline fn find_jumps(block: Block, smaller: [u64], taken: [Row], edit best: [Row
   })
 
   if block.low_size() == 0 { return }
-  next = smaller[Block { ..block, size: block.size - 1 }.start()..][..span]
+  next = smaller[block.smaller().start()..][..span]
   for goose in 0..low_point_count {
     if board.has(corners, goose) { continue }
     for link in blocks.additions(block.low_size() - 1, goose) {
