@@ -6,8 +6,8 @@ set -e
 test "$(wc -c < foxgeese.table)" -eq 2375650
 "$PROGRAM" judge GGGGG/..G../...../...../..F..:geese | grep -qF 'a draw, with best play'
 
-# Every address gives its board back, and every verdict follows from the rules. The totals were
-# also found by a separate depth-first search.
+# Every flock has its rank, and every verdict follows from the rules. The totals were also found by
+# a separate depth-first search.
 "$PROGRAM" check > checked
 diff - checked <<'END'
 All 9,502,550 addresses and verdicts are right.
@@ -49,3 +49,16 @@ test "$code" -eq 1
 # A table may be saved to a device.
 "$PROGRAM" solve --table /dev/stdout | cat > printed
 head -c 2375650 printed | cmp - foxgeese.table
+
+# A game goes on unchanged if its table is solved again, or wiped, while it waits for a move.
+python3 - <<'END'
+import os, subprocess
+program = os.environ["PROGRAM"]
+play = [program, "play", "--from", "137211", "--seed", "1"]
+expected = subprocess.run(play, input=b"c3-c2\n", capture_output=True, check=True).stdout
+for disturb in [[program, "solve"], ["cp", "/dev/null", "foxgeese.table"]]:
+    game = subprocess.Popen(play, stdin=subprocess.PIPE, stdout=subprocess.PIPE, bufsize=0)
+    greeting = game.stdout.read(1)
+    subprocess.run(disturb, check=True)
+    assert greeting + game.communicate(b"c3-c2\n")[0] == expected and game.returncode == 0
+END
