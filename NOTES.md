@@ -3,7 +3,7 @@
 ## Open questions
 - SPEC.md leaves the game to the builder. This one can be drawn, so that neither side is lost before
   its first move. If the owner wants every game to have a winner, the count in `rules.outcome` and
-  its twin in the solver are what to change.
+  its twins in the two solvers and the audit are what to change.
 
 ## Rules that must always hold
 1. Every board has an address of its own, and that address gives the same board back.
@@ -23,3 +23,6 @@
 - A line that isn't a legal move costs no turn. `resign` and the end of input are the same as `quit`.
 - Any placing of one fox and up to six geese is a position, even if no game could reach it.
 - `solve` replaces whatever file is at the table's path.
+- `solve` can save to /dev/stdout or /dev/null, but other devices are denied.
+- If the table's file is overwritten or can't be read during a game, the game goes on without a
+  word, by a table that's solved again in memory.
