@@ -23,6 +23,6 @@
 - A line that isn't a legal move costs no turn. `resign` and the end of input are the same as `quit`.
 - Any placing of one fox and up to six geese is a position, even if no game could reach it.
 - `solve` replaces whatever file is at the table's path.
-- `solve` can save to /dev/stdout or /dev/null, but other devices are denied.
+- `solve` can save to /dev/stdout, /dev/stderr or /dev/null, but other devices are denied.
 - If the table's file is overwritten or can't be read during a game, the game goes on without a
   word, by a table that's solved again in memory.
