@@ -6,7 +6,7 @@
 //
 // In this order, every move leads to a lower row. A capture makes the flock smaller, an advance
 // lowers its rank, and a plain step by the fox goes from the flock's second row to its first.
-import ./board { Flock, Point, Points, Position, Side, each_point, max_geese, only, point_count }
+import ./board { Flock, Point, Points, Position, Side, max_geese, only, point_count, points_in }
 
 pub type FlockSize = Int where 0 <= it <= max_geese
 
@@ -36,7 +36,7 @@ pub fn position_at(address: Address) -> Position {
 
   // Each goose that's at or below the fox's point pushes it one further on.
   var fox = offset % row_size(size)
-  each_point(geese, goose => { fox += Int(goose <= fox) })
+  for goose in points_in(geese) { fox += Int(goose <= fox) }
   Position { geese, fox, turn: if row % 2 == 0 { :geese } else { :fox } }
 }
 
@@ -58,10 +58,10 @@ pub fn flock_count(size: FlockSize) -> Int { binomials[point_count][size] }
 // system: the kth goose from the bottom, on point n, adds n choose k.
 pub fn rank_of(geese: Flock) -> Int {
   var rank = 0, k = 0
-  each_point(geese, goose => {
+  for goose in points_in(geese) {
     k += 1
     rank += binomials[goose][k]
-  })
+  }
 
   rank
 }

@@ -5,7 +5,7 @@
 // the verdicts that a position needs have arrived by the time that it does.
 import ./address { Address, FlockSize, flock_count, flock_start, position_count, row_size }
 import ./blocks { Block, Link, Links, in_ring, lanes, low_point_count, low_points, ring_size, span }
-import ./board { Direction, Points, Position, Side, each_point, max_geese, only, point_count }
+import ./board { Direction, Points, Position, Side, max_geese, only, point_count, points_in }
 import ./rows { Row }
 import ./rules { geese_to_draw }
 
@@ -241,22 +241,22 @@ inline fn best_advances(block: Block, fox_rows: [Row], edit best: [Row]) {
 
   // A high goose stays high, or joins the low ones, or a low goose moves.
   for direction in advances {
-    each_point(block.high & direction.leading_to(~block.high & ~low_points), goose => {
+    for goose in points_in(block.high & direction.leading_to(~block.high & ~low_points)) {
       moved = block.changed(only(goose) | only(goose + direction.offset))
       next = fox_rows[in_ring(moved.start())..][..span]
       for at in 0..count by lanes {
         for k in 0..lanes { best[at + k] &= next[at + k] }
       }
-    })
+    }
   }
 
   for direction in advances {
-    each_point(block.high & direction.leading_to(low_points), goose => {
+    for goose in points_in(block.high & direction.leading_to(low_points)) {
       next = fox_rows[in_ring(block.changed(only(goose)).start())..][..span]
       for link in blocks.additions(low_size, goose + direction.offset) {
         best[Int(link.before)] &= next[Int(link.after)]
       }
-    })
+    }
   }
 
   own = fox_rows[in_ring(block.start())..][..span]
@@ -271,9 +271,9 @@ fn list_low_advances() -> [Links<630>; 7] {
   for low_size, edit list in all {
     var links = List<Link>()
     for direction in advances {
-      each_point(direction.starts & low_points, goose => {
+      for goose in points_in(direction.starts & low_points) {
         links.extend(blocks.links(low_size, only(goose), only(goose + direction.offset)))
-      })
+      }
     }
 
     list = Links.of(links)
@@ -291,14 +291,14 @@ inline fn best_jumps(block: Block, smaller_rows: [u64], edit best: [Row]) {
     for k in 0..lanes { best[at + k] = 0 }
   }
 
-  each_point(block.high, goose => {
+  for goose in points_in(block.high) {
     next = smaller_rows[block.smaller(only(goose)).start()..][..span]
     for at in 0..count by lanes {
       for k in 0..lanes {
         best[at + k] |= rows.beyond(next[at + k], goose) & jump_starts[goose]
       }
     }
-  })
+  }
 
   if block.low_size() == 0 { return }
   next = smaller_rows[block.smaller().start()..][..span]

@@ -39,12 +39,12 @@ test "the ring ends where a block does, and no advance leads to a row that it ha
   var longest = 0
   for rank in 0..flock_count(max_geese) {
     geese = flock_at(max_geese, rank)
-    board.each_point(geese, from => {
+    for from in board.points_in(geese) {
       for to in max(from - 6, 0)..from {
         if has(geese, to) { continue }
         longest = max(longest, rank - rank_of(geese ^ only(from) ^ only(to)))
       }
-    })
+    }
   }
 
   expect longest == 116_032 and longest + 4 * span < ring_size

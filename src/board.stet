@@ -42,14 +42,21 @@ pub inline fn only(point: Point) -> Points { u32(1) << point }
 
 pub inline fn has(points: Points, point: Point) -> Bool { (points >> point) & 1 == 1 }
 
-// Visits the points from the lowest to the highest.
-pub inline fn each_point(points: Points, visit: fn(Point)) {
+// Goes through a set of points from the lowest to the highest. `left` has those still to come.
+pub data PointsIn { left: Points } where left <= all_points
+
+pub inline fn points_in(points: Points) -> PointsIn {
   require points <= all_points
 
-  var rest = points
-  while rest != 0 {
-    visit(rest.trailing_zeros())
-    rest &= rest - 1
+  PointsIn { left: points }
+}
+
+pub PointsIn is Iterator {
+  inline fn next(edit self) -> Point? {
+    if @left == 0 { return none }
+    point = @left.trailing_zeros()
+    @left &= @left - 1
+    point
   }
 }
 

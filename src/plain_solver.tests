@@ -1,6 +1,6 @@
 // The plain version of the solver. It solves a row at a time, in a table that's kept whole.
 import ./address
-import ./board { Direction, Flock, Points, Side, all_points, each_point, max_geese, only }
+import ./board { Direction, Flock, Points, Side, all_points, max_geese, only, points_in }
 import ./rows { spread }
 import ./rules { geese_to_draw }
 import ./verdicts { packed_size }
@@ -33,14 +33,14 @@ pub fn solve() -> Rows {
 fn geese_to_move(table: Rows, geese: Flock) -> Row {
   var row = Row { fox_holds: all_points, geese_hold: 0 }, stuck = all_points
   for direction in [Direction.down_left, Direction.down, Direction.down_right] {
-    each_point(geese & direction.leading_to(~geese), goose => {
+    for goose in points_in(geese & direction.leading_to(~geese)) {
       // The move can be made unless the fox is in the way.
       target = only(goose + direction.offset)
       next = table.row((geese & ~only(goose)) | target, :fox)
       row.geese_hold |= next.geese_hold
       row.fox_holds &= next.fox_holds | target
       stuck &= target
-    })
+    }
   }
 
   // Where they have no move, the game ends and the flock is counted.
@@ -55,11 +55,11 @@ fn fox_to_move(table: Rows, geese: Flock) -> Row {
   free = all_points & ~geese
   stepped = table.row(geese, :geese)
   var fox_holds = steps_onto(stepped.fox_holds), fox_wins = steps_onto(free & ~stepped.geese_hold)
-  each_point(geese, goose => {
+  for goose in points_in(geese) {
     jumped = table.row(geese & ~only(goose), :geese)
     fox_holds |= jumps_onto(free & jumped.fox_holds, only(goose))
     fox_wins |= jumps_onto(free & ~jumped.geese_hold, only(goose))
-  })
+  }
 
   Row { fox_holds, geese_hold: ~fox_wins }
 }
@@ -87,10 +87,10 @@ pub fn Rows.row(self, geese: Flock, turn: Side) -> Row {
 
   // A row has no room for the geese's points, so open a gap at each.
   var pairs = @bytes.load_le64(start / 4) >> (2 * (start % 4))
-  each_point(geese, goose => {
+  for goose in points_in(geese) {
     below = (u64(1) << (2 * goose)) - 1
     pairs = (pairs & below) | ((pairs & ~below) <<% 2)
-  })
+  }
 
   // What's above the last point came from the next row.
   Row { fox_holds: even_bits(pairs) & all_points, geese_hold: even_bits(pairs >> 1) & all_points }
@@ -101,11 +101,11 @@ pub fn Rows.fill_row(edit self, geese: Flock, turn: Side, row: Row) {
   start = address.row_start(geese, turn)
   var pairs = spread(row.fox_holds & all_points) | (spread(row.geese_hold & all_points) << 1)
   var closed = 0
-  each_point(geese, goose => {
+  for goose in points_in(geese) {
     below = (u64(1) << (2 * (goose - closed))) - 1
     pairs = (pairs & below) | ((pairs >> 2) & ~below)
     closed += 1
-  })
+  }
 
   @bytes.store_le64(start / 4, @bytes.load_le64(start / 4) | (pairs << (2 * (start % 4))))
 }

@@ -1,7 +1,5 @@
 // The rules of the game: who may move where, and who has won.
-import ./board {
-  Direction, Point, Points, Position, Side, all_points, each_point, has, only, width,
-}
+import ./board { Direction, Point, Points, Position, Side, all_points, has, only, points_in, width }
 
 // The fox wins at once if there are fewer geese than this. If the geese run out of moves, this many
 // of them draw, and more win.
@@ -33,9 +31,9 @@ pub fn moves(position: Position) -> List<Move> {
   var found = List<Move>()
   found.reserve(3 * board.max_geese)
   movers = if position.turn is :fox { only(position.fox) } else { position.geese }
-  each_point(movers, from => {
-    each_point(destinations(position, from), to => found.push(Move { from, to }))
-  })
+  for from in points_in(movers) {
+    for to in points_in(destinations(position, from)) { found.push(Move { from, to }) }
+  }
 
   found
 }

@@ -7,7 +7,7 @@
 // audit.stet checks this module's work, so the two mustn't share their code for the rules.
 import ./address { FlockSize, flock_count }
 import ./blocks { Block, Link, Links, in_ring, lanes, low_point_count, low_points, ring_size, span }
-import ./board { Direction, Points, all_points, each_point, max_geese, only, point_count, width }
+import ./board { Direction, Points, all_points, max_geese, only, point_count, points_in, width }
 import ./packer { Packer }
 import ./rows { Row }
 import ./rules { geese_to_draw }
@@ -155,12 +155,12 @@ inline fn advance_high_geese(block: Block, fox_turn: [Row], edit taken: [Row], e
 inline fn advance_to_low_points(block: Block, fox_turn: [Row], edit best: [Row]) {
   require best.size == span
 
-  each_point(block.high & middle_row, goose => {
+  for goose in points_in(block.high & middle_row) {
     next = fox_turn[in_ring(block.changed(only(goose)).start())..][..span]
     for link in crossings[block.low_size()][goose - low_point_count].all() {
       best[Int(link.before)] &= next[Int(link.after)]
     }
-  })
+  }
 }
 
 // Gives each flock the verdicts of the fox's best jump, and both bits on the points that are taken.
@@ -172,14 +172,14 @@ inline fn find_jumps(block: Block, smaller: [u64], taken: [Row], edit best: [Row
     for k in 0..lanes { best[at + k] = taken[at + k] }
   }
 
-  each_point(block.high & ~corners, goose => {
+  for goose in points_in(block.high & ~corners) {
     next = smaller[block.smaller(only(goose)).start()..][..span]
     for at in 0..count by lanes {
       for k in 0..lanes {
         best[at + k] |= rows.beyond(next[at + k], goose) & jump_starts[goose]
       }
     }
-  })
+  }
 
   if block.low_size() == 0 { return }
   next = smaller[block.smaller().start()..][..span]
@@ -245,10 +245,10 @@ const high_changes: [Points; 64] = list_high_changes()
 fn list_high_changes() -> [Points; 64] {
   var changes = [u32(0); 64]
   for d, direction in advances {
-    each_point(direction.starts >> first_high_mover, mover => {
+    for mover in points_in(direction.starts >> first_high_mover) {
       goose = first_high_mover + mover
       changes[high_mover_count * d + mover] = only(goose) | only(goose + direction.offset)
-    })
+    }
   }
 
   changes
@@ -272,9 +272,9 @@ const crossings: [[Links<378>; width]; 7] = list_crossings()
 fn list_crossings() -> [[Links<378>; width]; 7] {
   var all = [[Links<378>.of([]); width]; 7]
   for low_size in 0..max_geese {
-    each_point(middle_row, goose => {
+    for goose in points_in(middle_row) {
       all[low_size][goose - low_point_count] = Links.of(advance_links(low_size, only(goose)))
-    })
+    }
   }
 
   all
@@ -301,9 +301,9 @@ fn list_low_advances() -> [[Links<378>; width + 1]; 7] {
 fn advance_links(low_size: FlockSize, movers: Points) -> List<Link> {
   var links = List<Link>()
   for direction in advances {
-    each_point(movers & direction.starts, goose => {
+    for goose in points_in(movers & direction.starts) {
       links.extend(blocks.links(low_size, only(goose) & low_points, only(goose + direction.offset)))
-    })
+    }
   }
 
   links

@@ -1,4 +1,4 @@
-import ./board { Points, all_points, each_point, has }
+import ./board { Points, all_points, has, points_in }
 import ./plain_solver { Row, Rows }
 import ./solver
 
@@ -16,7 +16,7 @@ test "a row reads back, whole or an address at a time, and spills into no other"
   packed = Table.whole(copy table.bytes[..packed_size])
   expect table.row(geese, turn)
     == Row { fox_holds: row.fox_holds & free, geese_hold: row.geese_hold & free }
-  each_point(free, fox => {
+  for fox in points_in(free) {
     expected: Verdict = if not has(fox_holds, fox) {
       :geese_win
     } else if has(draws, fox) {
@@ -26,7 +26,7 @@ test "a row reads back, whole or an address at a time, and spills into no other"
     }
 
     expect packed.verdict(Position { geese, fox, turn }) == expected
-  })
+  }
 
   expect table.bytes[max(at / 4 - 16, 0)..min(at / 4 + 16, table.bytes.size)].sum(
     b => b.count_ones()
