@@ -53,6 +53,24 @@ pub inline fn points_in(points: Points) -> PointsIn {
 
 pub PointsIn is Iterator {
   inline fn next(edit self) -> Point? {
+    claim (result is none) == (old @left == 0)
+    claim if result is none { @left == 0 }
+    claim if result is some(point) {
+      has(old @left, point) and @left == (old @left) & ~only(point)
+    }
+
+    claim if result is some(point) {
+      every other in 0..25 {
+        has(@left, other) == (has(old @left, other) and other != point)
+      }
+    }
+
+    claim if result is some(point) {
+      every other in 0..25 {
+        if has(@left, other) { point < other }
+      }
+    }
+
     if @left == 0 { return none }
     point = @left.trailing_zeros()
     @left &= @left - 1

@@ -10,16 +10,29 @@ pub type Verdict = fox_wins | geese_win | draw
 pub data Move { from: Point, to: Point }
 
 pub fn win_for(side: Side) -> Verdict {
+  claim result.worth_to(side) == 1 and result.worth_to(side.opponent) == -1
+
   if side is :fox { :fox_wins } else { :geese_win }
 }
 
 // Returns 1 for a win, 0 for a draw and -1 for a loss.
 pub fn Verdict.worth_to(self, side: Side) -> Int {
+  claim result == match (self, side) {
+    (:fox_wins, :fox) | (:geese_win, :geese) => 1
+    (:draw, _) => 0
+    (:fox_wins, :geese) | (:geese_win, :fox) => -1
+  }
+
   if self is :draw { 0 } else if self == win_for(side) { 1 } else { -1 }
 }
 
 // Returns how the game has ended, or none if it goes on.
 pub fn outcome(position: Position) -> Verdict? {
+  claim (result is none) == can_move(position)
+  claim if result is some(verdict) { verdict == final_verdict(position) }
+  claim never panics
+  claim terminates
+
   geese = position.geese.count_ones()
   if geese < geese_to_draw { return :fox_wins }
   if not moves(position).is_empty() { return none }
@@ -28,18 +41,59 @@ pub fn outcome(position: Position) -> Verdict? {
 
 // Lists the legal moves. A game that has ended has none.
 pub fn moves(position: Position) -> List<Move> {
+  // It has each move that the rules allow just once, and no other.
+  claim every move: Move {
+    result.count_of(move) == Int(is_allowed(position, move.from, move.to))
+  }
+
+  claim every move: Move { result.has(move) == is_allowed(position, move.from, move.to) }
+  claim result.is_empty() == not can_move(position)
+  claim never panics
+  claim terminates
+
   var found = List<Move>()
   found.reserve(3 * board.max_geese)
   movers = if position.turn is :fox { only(position.fox) } else { position.geese }
   for from in points_in(movers) {
-    for to in points_in(destinations(position, from)) { found.push(Move { from, to }) }
+    invariant every move: Move {
+      found.count_of(move)
+        == Int(is_allowed(position, move.from, move.to) and not has(_rest.left, move.from))
+    }
+
+    add_moves(edit found, from, destinations(position, from))
   }
 
   found
 }
 
+inline fn add_moves(edit found: List<Move>, from: Point, targets: Points) {
+  require targets <= all_points
+  claim every move: Move {
+    found.count_of(move)
+      == (old found).count_of(move) + Int(move.from == from and has(targets, move.to))
+  }
+
+  for to in points_in(targets) {
+    invariant every point in 0..25 {
+      if has(_rest.left, point) { has(targets, point) }
+    }
+
+    invariant every move: Move {
+      found.count_of(move)
+        == (old found).count_of(move)
+          + Int(move.from == from and has(targets, move.to) and not has(_rest.left, move.to))
+    }
+
+    found.push(Move { from, to })
+  }
+}
+
 // Lists the positions that the legal moves lead to.
 pub fn next_positions(position: Position) -> List<Position> {
+  claim every move: Move {
+    if is_legal(position, move) { result.has(after(position, move)) }
+  }
+
   moves(position).map(move => after(position, move))
 }
 
@@ -52,8 +106,19 @@ pub fn is_legal(position: Position, move: Move) -> Bool {
 pub fn after(position: Position, move: Move) -> Position {
   require is_legal(position, move)
 
+  claim result.turn != position.turn
+  claim result.fox == if position.turn is :fox { move.to } else { position.fox }
+  claim every point in 0..25 {
+    has(result.geese, point) == has_goose_after(position, move, point)
+  } by bits
+
+  // No goose appears from nowhere, and one is only lost when the fox jumps.
+  claim result.geese.count_ones()
+    == position.geese.count_ones() - Int(position.turn is :fox and move.is_jump()) by bits
+
   // Every move brings the end nearer, so no game can go on for ever.
   claim 0 <= countdown(result) < countdown(position) by bits
+  claim never panics
 
   if position.turn is :geese {
     geese = (position.geese & ~only(move.from)) | only(move.to)
@@ -96,7 +161,7 @@ inline fn step(points: Points, direction: Direction) -> Points {
 }
 
 // The rules again, in rows and columns, as README.md words them.
-spec fn is_allowed(position: Position, from: Point, to: Point) -> Bool {
+pub spec fn is_allowed(position: Position, from: Point, to: Point) -> Bool {
   down = from / 5 - to / 5
   across = (from % 5 - to % 5).abs()
   distance = max(down.abs(), across)
@@ -109,8 +174,33 @@ spec fn is_allowed(position: Position, from: Point, to: Point) -> Bool {
   }
 }
 
+// A goose that moves takes up its new point, and the fox eats one that it passes over.
+spec fn has_goose_after(position: Position, move: Move, point: Point) -> Bool {
+  match position.turn {
+    :geese => point == move.to or (point != move.from and has(position.geese, point))
+    :fox => has(position.geese, point) and not is_midway(point, move)
+  }
+}
+
+spec fn is_midway(point: Point, move: Move) -> Bool {
+  2 * (point / 5) == move.from / 5 + move.to / 5 and 2 * (point % 5) == move.from % 5 + move.to % 5
+}
+
+pub spec fn can_move(position: Position) -> Bool {
+  any move: Move { is_allowed(position, move.from, move.to) }
+}
+
+// The verdict on a game in which the side to move can't.
+pub spec fn final_verdict(position: Position) -> Verdict {
+  match (position.geese.count_ones(), position.turn) {
+    (0..=3, _) => :fox_wins
+    (4, :geese) => :draw
+    else => :geese_win
+  }
+}
+
 // Read as a number, the flock shrinks when a goose advances or is eaten. A plain step by the fox
 // only passes the turn.
-spec fn countdown(position: Position) -> Int {
+pub spec fn countdown(position: Position) -> Int {
   2 * Int(position.geese) + Int(position.turn is :fox)
 }
