@@ -56,7 +56,9 @@ pub PointsIn is Iterator {
     claim (result is none) == (old @left == 0)
     claim if result is none { @left == 0 }
     claim if result is some(point) {
-      has(old @left, point) and @left == (old @left) & ~only(point)
+      point == (old @left).trailing_zeros()
+        and has(old @left, point)
+        and @left == (old @left) & ~only(point)
     }
 
     claim if result is some(point) {
