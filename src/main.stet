@@ -23,7 +23,7 @@ type Command =
   | solve                  // solve every position, and save the table
   | judge(position: Text)  // give the verdicts for a position, or an address, and its moves
   | play(Play)             // play against the oracle
-  | check                  // test every address and every saved verdict against the rules
+  | check                  // test every saved verdict against the rules
 
 data Play {
   side: Side = :geese,  // the side that you play
@@ -114,7 +114,7 @@ fn check(path: Path) {
     }
   }
 
-  Console.print("All {position_count.with_commas()} addresses and verdicts are right.")
+  Console.print("All {position_count.with_commas()} verdicts are right.")
   Console.print("  the fox wins   {tally.fox_wins.with_commas().pad_start(9)}")
   Console.print("  the geese win  {tally.geese_win.with_commas().pad_start(9)}")
   Console.print("  drawn          {tally.draws.with_commas().pad_start(9)}")

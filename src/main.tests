@@ -96,6 +96,13 @@ test "a table that's missing or cut short is refused" with scenarios {
   })
 }
 
+test "check says just what it has tested" with scenarios {
+  with_table(() => {
+    expect run_command("check").stdout.lines()[0] == "All 9,502,550 verdicts are right."
+    expect run_command("--help").stdout.contains("test every saved verdict against the rules")
+  })
+}
+
 test "no command believes a table that's damaged far from what it needs" with scenarios {
   with_table(() => {
     var bytes = read_file_bytes("foxgeese.table") else panic("the table was saved")

@@ -10,7 +10,7 @@ test "$(wc -c < foxgeese.table)" -eq 2375650
 # a separate depth-first search.
 "$PROGRAM" check > checked
 diff - checked <<'END'
-All 9,502,550 addresses and verdicts are right.
+All 9,502,550 verdicts are right.
   the fox wins   2,648,203
   the geese win  2,436,032
   drawn          4,418,315
