@@ -35,7 +35,22 @@ pub fn write<E>(add: fn([u8]) fails E, fill: fn(fn([u8]) fails E) fails E) {
   add(checksum.le_bytes())
 }
 
+// The file has the right signature, size and checksum, and no verdict is missing.
+pub spec fn is_intact(bytes: [u8]) -> Bool {
+  bytes.size == file_size
+    and bytes[..packed_at] == signature.bytes
+    and bytes.load_le32(checksum_at) == crc.crc32(0, bytes[..checksum_at])
+    and verdicts.are_sound(bytes[packed_at..checksum_at], 0)
+}
+
 pub fn decode(bytes: [u8]) -> Table {
+  claim succeeds == is_intact(bytes)
+  claim if succeeds {
+    result is :whole(packed) and packed == bytes[packed_at..checksum_at]
+  }
+
+  claim never panics
+
   if not bytes.starts_with(signature) { fail Problem.not_a_table }
   if bytes.size != file_size { fail Problem.wrong_size }
   if bytes.load_le32(checksum_at) != crc.crc32(0, bytes[..checksum_at]) { fail Problem.damaged }
@@ -51,14 +66,25 @@ pub type Checker {
   // Of the bytes so far, apart from the tail.
   pub readonly checksum: u32 = 0,
   is_complete: Bool = true,
+  pub readonly seen: ProofOnly<List<u8>> = proof_only([]),
 }
+  claim @at == @seen.size and @at <= file_size
+  claim @head == @seen[..min(@at, packed_at)] and @tail == @seen[min(@at, checksum_at)..]
+  claim @checksum == crc.crc32(0, @seen[..min(@at, checksum_at)])
+  claim @is_complete
+    == every i in packed_at..min(@at, checksum_at) { verdicts.is_sound(@seen[i], i - packed_at) }
 
-pub fn Checker.new() -> Checker { Checker {} }
+pub fn Checker.new() -> Checker {
+  claim result.seen.is_empty()
+
+  Checker {}
+}
 
 // Takes the next piece, and passes any verdicts in it to `visit`, with the number of packed bytes
 // before them. They mustn't be believed until `finish` has succeeded.
 pub fn Checker.add(edit self, piece: [u8], visit: fn([u8], Size)) {
   require @at + piece.size <= file_size
+  claim @seen == old @seen + piece
 
   start = (packed_at - @at).clamp(0, piece.size)
   end = (checksum_at - @at).clamp(0, piece.size)
@@ -72,9 +98,13 @@ pub fn Checker.add(edit self, piece: [u8], visit: fn([u8], Size)) {
   }
 
   @at += piece.size
+  @seen = proof_only(@seen + piece)
 }
 
 pub fn Checker.finish(self) {
+  claim succeeds == is_intact(@seen)
+  claim never panics
+
   if @head != signature.bytes { fail Problem.not_a_table }
   if @at != file_size { fail Problem.wrong_size }
   if @tail.load_le32(0) != @checksum or not @is_complete { fail Problem.damaged }

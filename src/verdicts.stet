@@ -2,6 +2,8 @@
 //
 // A side *holds* a position if it can get at least a draw from it. The low bit says that the fox
 // holds, and the high bit that the geese do. One of them always does, so 00 means "not solved yet".
+part proofs/verdicts
+
 import ./address { Address, position_count }
 import ./board { Position }
 import ./rules { Verdict }
@@ -19,6 +21,8 @@ pub type Excerpt { addresses: List<Address>, codes: List<u8> } where codes.size 
 // Returns none if these bytes leave an address unsolved.
 pub fn Table.from_packed(take packed: List<u8>) -> Table? {
   require packed.size == packed_size
+  claim (result is not none) == are_sound(packed, 0)
+  claim if result is some(table) { table == :whole(packed) }
 
   if is_complete(packed, 0) { :whole(packed) } else { none }
 }
@@ -26,6 +30,8 @@ pub fn Table.from_packed(take packed: List<u8>) -> Table? {
 // Says whether a piece of the packed verdicts, which starts at byte `at`, has none missing.
 pub fn is_complete(piece: [u8], at: Size) -> Bool {
   require at + piece.size <= packed_size
+  claim result == are_sound(piece, at)
+  claim never panics
 
   if piece.is_empty() or at + piece.size < packed_size { return has_no_gap(piece) }
 
@@ -37,11 +43,22 @@ pub fn is_complete(piece: [u8], at: Size) -> Bool {
 
 // A verdict's high bit is set in `marks` unless both of its bits are zero.
 simd fn has_no_gap(bytes: [u8]) -> Bool {
+  claim result == every byte in bytes { is_full(byte) }
+  claim never panics
+
   var marks = [[u64.max_value(); 8]; 4], at: Size = 0
   while at + 256 <= bytes.size {
+    invariant at <= bytes.size
+    invariant are_all_marked(marks) == is_full_to(bytes, at)
+
     for row in 0..4 {
+      invariant are_all_marked(marks) == is_full_to(bytes, at + 64 * row)
+
       for k in 0..8 {
+        invariant are_all_marked(marks) == is_full_to(bytes, at + 64 * row + 8 * k)
+
         word = bytes.load_le64(at + 64 * row + 8 * k)
+        proof mark_word(marks[row][k], bytes, at + 64 * row + 8 * k)
         marks[row][k] &= word | (word <<% 1)
       }
     }
@@ -51,8 +68,15 @@ simd fn has_no_gap(bytes: [u8]) -> Bool {
 
   var all = u64.max_value()
   for k in 0..8 { all &= marks[0][k] & marks[1][k] & marks[2][k] & marks[3][k] }
+  prove is_marked(all) == are_all_marked(marks) by bits
   var rest = u8(0xff)
-  for byte in bytes[at..] { rest &= byte | (byte <<% 1) }
+  for i in at..bytes.size {
+    invariant (is_marked(all) and rest | 0x55 == 0xff) == is_full_to(bytes, i)
+
+    proof mark_byte(rest, bytes[i])
+    rest &= bytes[i] | (bytes[i] <<% 1)
+  }
+
   all | 0x5555_5555_5555_5555 == u64.max_value() and rest | 0x55 == 0xff
 }
 
@@ -100,3 +124,19 @@ fn Excerpt.code_at(self, at: Address) -> u8 {
 }
 
 fn code_in(byte: u8, at: Address) -> u8 { (byte >> (2 * (at % 4))) & 0b11 }
+
+// Each of the byte's four addresses has a verdict.
+pub spec fn is_full(byte: u8) -> Bool {
+  byte & 0x03 != 0 and byte & 0x0c != 0 and byte & 0x30 != 0 and byte & 0xc0 != 0
+}
+
+// The byte at this place in a table has a verdict for each address, and zeros past the last one.
+pub spec fn is_sound(byte: u8, at: Int) -> Bool {
+  every slot in 0..4 {
+    ((byte >> (2 * slot)) & 0b11 != 0) == (4 * at + slot < position_count)
+  }
+}
+
+pub spec fn are_sound(piece: [u8], at: Int) -> Bool {
+  every i in 0..piece.size { is_sound(piece[i], at + i) }
+}
