@@ -26,11 +26,15 @@ pub type Game {
 pub fn Game.new(position: Position, person: Side) -> Game { Game { position, person } }
 
 pub fn Game.is_lost(self, table: Table) -> Bool {
+  proved require table.knows(@position)
+
   table.verdict(@position) == rules.win_for(@person.opponent)
 }
 
 pub fn Game.play_person(edit self, table: Table, move: Move) {
   require @position.turn == @person, rules.is_legal(@position, move)
+  proved require table.knows(@position), table.knows_moves(@position)
+  claim @position == rules.after(old @position, move) and @person == old @person
 
   position = @position
   @position = rules.after(position, move)
@@ -44,6 +48,8 @@ pub fn Game.play_person(edit self, table: Table, move: Move) {
 
 // Returns none if it isn't the oracle's turn, or the game is over.
 pub fn Game.play_oracle(edit self, table: Table, edit rng: random.Rng) -> Move? {
+  proved require @position.turn == @person or oracle.can_choose(table, @position)
+
   if @position.turn == @person { return none }
   move = try oracle.choose(table, @position, edit rng)
   @position = rules.after(@position, move)

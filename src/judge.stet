@@ -6,10 +6,23 @@ import ./rules
 import ./verdicts { Table }
 
 // Lists the positions whose verdicts the report needs.
-pub fn needs(position: Position) -> List<Position> { rules.next_positions(position) + [position] }
+pub fn needs(position: Position) -> List<Position> {
+  claim every table: Table {
+    if table.knows_all(result) { can_report(table, position) }
+  }
+
+  rules.next_positions(position) + [position]
+}
+
+pub spec fn can_report(table: Table, position: Position) -> Bool {
+  table.knows(position) and table.knows_moves(position)
+}
 
 // Gives the position's verdict, and then each legal move's, with the best moves first.
 pub fn report(table: Table, position: Position) -> Text {
+  proved require can_report(table, position)
+  claim never panics
+
   var text = notation.drawing(position)
   text.add("\nposition  {position_text(position)}\n")
   text.add("address   {address.address_of(position)}\n")

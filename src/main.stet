@@ -11,7 +11,6 @@ import ./saved_table { SavedTable }
 import ./session
 import ./solver
 import ./table_file
-import ./verdicts { Excerpt }
 
 // Solves a small game of fox and geese, judges its positions, and plays it against you.
 data Options {
@@ -99,9 +98,8 @@ fn play(take saved: SavedTable, position: Position, person: Side, seed: u64) {
 }
 
 fn report_on(path: Path, position: Position) {
-  var excerpt = Excerpt.of(judge.needs(position))
-  reading(() => saved_table.scan(path, (piece, at) => excerpt.take_from(piece, at)))
-  show(judge.report(:excerpt(excerpt), position))
+  table = reading(() => saved_table.look_up(path, judge.needs(position)))
+  show(judge.report(table, position))
 }
 
 fn check(path: Path) {

@@ -2,6 +2,7 @@
 import server/scenarios {
   CommandResult, check_all_or_nothing, read_file_bytes, run_command, write_file,
 }
+import ./verdicts
 
 fn with_tool(scene: fn()) { scenarios.run(main, autostart: false, scene) }
 

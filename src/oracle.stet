@@ -6,23 +6,61 @@ import ./verdicts { Table }
 
 // Returns what a move is worth to the side that makes it: 1 if it wins, 0 if it draws, or else -1.
 pub fn worth(table: Table, position: Position, move: Move) -> Int {
+  require rules.is_legal(position, move)
+  proved require table.knows_moves(position)
+  claim result == table.says(rules.after(position, move)).worth_to(position.turn)
+  claim never panics
+  claim terminates
+
   table.verdict(rules.after(position, move)).worth_to(position.turn)
 }
 
 // Lists the moves that no other move beats.
 pub fn best_moves(table: Table, position: Position) -> List<Move> {
-  claim result.is_empty() == rules.moves(position).is_empty()
+  proved require table.knows_moves(position)
+  claim result.is_empty() == not rules.can_move(position)
   claim every move in result { is_best(table, position, move) }
+  claim every move: Move { result.has(move) == is_best(table, position, move) }
+  claim never panics
+  claim terminates
 
   moves = rules.moves(position)
   best = moves.map(move => worth(table, position, move)).max() else return []
-  moves.filter(move => worth(table, position, move) == best)
+  prove every move in moves { worth(table, position, move) <= best }
+  prove any move in moves { worth(table, position, move) == best }
+  prove every move: Move {
+    if rules.is_legal(position, move) { worth(table, position, move) <= best }
+  }
+
+  prove every move: Move {
+    is_best(table, position, move) == (moves.has(move) and worth(table, position, move) == best)
+  }
+
+  found = moves.filter(move => worth(table, position, move) == best)
+  prove found.size > 0
+  prove every move in moves {
+    if worth(table, position, move) == best { found.has(move) }
+  }
+
+  prove every move in found { moves.has(move) and worth(table, position, move) == best }
+  found
 }
 
 // Lists the positions whose verdicts `choose` needs: those after each move, and after each reply.
 pub fn needs(position: Position) -> List<Position> {
+  claim every table: Table {
+    if table.knows_all(result) { can_choose(table, position) }
+  }
+
   var found = List<Position>()
-  for next in rules.next_positions(position) {
+  nexts = rules.next_positions(position)
+  for done, next in nexts {
+    invariant every table: Table {
+      if table.knows_all(found) {
+        every each in nexts[..done] { table.knows(each) and table.knows_moves(each) }
+      }
+    }
+
     found.push(next)
     found.append(rules.next_positions(next))
   }
@@ -30,21 +68,37 @@ pub fn needs(position: Position) -> List<Position> {
   found
 }
 
+pub spec fn can_choose(table: Table, position: Position) -> Bool {
+  table.knows_moves(position) and every move: Move {
+    if rules.is_legal(position, move) { table.knows_moves(rules.after(position, move)) }
+  }
+}
+
 // Returns none if the game is over.
 pub fn choose(table: Table, position: Position, edit rng: random.Rng) -> Move? {
-  claim (result is none) == rules.moves(position).is_empty()
+  proved require can_choose(table, position)
+  claim (result is none) == not rules.can_move(position)
   claim if result is some(move) { is_best(table, position, move) }
+  claim never panics
 
   // Ties go by chance, so that games differ.
   candidates = best_moves(table, position)
   top = candidates.map(move => appeal(table, position, move)).max() else return none
+  prove any move in candidates { appeal(table, position, move) == top }
   favorites = candidates.filter(move => appeal(table, position, move) == top)
+  prove favorites.size > 0
+  prove every move in favorites { is_best(table, position, move) }
   favorites[rng.below(favorites.size)]
 }
 
 // Ranks moves that have the same verdict. Two bits can't say how far off a win is, but any winning
 // move will get there, since every game ends.
 fn appeal(table: Table, position: Position, move: Move) -> Int {
+  require rules.is_legal(position, move)
+  proved require can_choose(table, position)
+  claim terminates
+  claim never panics
+
   next = rules.after(position, move)
   replies = rules.moves(next).size
 
@@ -58,7 +112,11 @@ fn appeal(table: Table, position: Position, move: Move) -> Int {
 }
 
 pub spec fn is_best(table: Table, position: Position, move: Move) -> Bool {
-  rules.moves(position).has(move) and every other in rules.moves(position) {
-    worth(table, position, other) <= worth(table, position, move)
+  require table.knows_moves(position)
+
+  rules.is_legal(position, move) and every other: Move {
+    if rules.is_legal(position, other) {
+      worth(table, position, other) <= worth(table, position, move)
+    }
   }
 }

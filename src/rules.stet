@@ -10,8 +10,6 @@ pub type Verdict = fox_wins | geese_win | draw
 pub data Move { from: Point, to: Point }
 
 pub fn win_for(side: Side) -> Verdict {
-  claim result.worth_to(side) == 1 and result.worth_to(side.opponent) == -1
-
   if side is :fox { :fox_wins } else { :geese_win }
 }
 
@@ -24,6 +22,10 @@ pub fn Verdict.worth_to(self, side: Side) -> Int {
   }
 
   if self is :draw { 0 } else if self == win_for(side) { 1 } else { -1 }
+}
+
+pub proof fn one_wins_and_one_loses(side: Side) {
+  claim win_for(side).worth_to(side) == 1 and win_for(side.opponent).worth_to(side) == -1
 }
 
 // Returns how the game has ended, or none if it goes on.
@@ -47,6 +49,7 @@ pub fn moves(position: Position) -> List<Move> {
   }
 
   claim every move: Move { result.has(move) == is_allowed(position, move.from, move.to) }
+  claim every move in result { is_legal(position, move) }
   claim result.is_empty() == not can_move(position)
   claim never panics
   claim terminates
@@ -162,6 +165,8 @@ inline fn step(points: Points, direction: Direction) -> Points {
 
 // The rules again, in rows and columns, as README.md words them.
 pub spec fn is_allowed(position: Position, from: Point, to: Point) -> Bool {
+  opaque
+
   down = from / 5 - to / 5
   across = (from % 5 - to % 5).abs()
   distance = max(down.abs(), across)
@@ -176,6 +181,8 @@ pub spec fn is_allowed(position: Position, from: Point, to: Point) -> Bool {
 
 // A goose that moves takes up its new point, and the fox eats one that it passes over.
 spec fn has_goose_after(position: Position, move: Move, point: Point) -> Bool {
+  opaque
+
   match position.turn {
     :geese => point == move.to or (point != move.from and has(position.geese, point))
     :fox => has(position.geese, point) and not is_midway(point, move)

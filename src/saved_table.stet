@@ -25,6 +25,15 @@ pub fn scan(path: Path, visit: fn([u8], Size)) {
   checker.finish()
 }
 
+// Checks the whole file, and keeps the verdicts of these positions.
+pub fn look_up(path: Path, positions: [Position]) -> Table {
+  claim if succeeds { result.knows_all(positions) }
+
+  var excerpt = Excerpt.of(positions)
+  scan(path, (piece, at) => excerpt.take_from(piece, at))
+  Table.from_excerpt(excerpt) else fail table_file.Problem.damaged
+}
+
 // During a game, the file is read again a page at a time.
 const page_size = 4096
 
@@ -36,6 +45,7 @@ pub type SavedTable {
   // It has at least the verdicts that were last fetched.
   pub readonly table: Table,
 }
+  claim @table is :excerpt(_) or @table.knows_everything()
 
 pub fn SavedTable.open(path: Path) -> SavedTable {
   file = io.open(path)
@@ -59,16 +69,16 @@ pub fn SavedTable.open(path: Path) -> SavedTable {
 // If the file has been overwritten or can't be read any more, this solves the game again, so that
 // an oracle that has gloated still wins.
 pub fn SavedTable.fetch(edit self, positions: [Position]) {
+  claim @table.knows_all(positions)
+
   if @table is :whole(_) or positions.is_empty() { return }
-  @table = if @read_excerpt(positions) is some(excerpt) {
-    :excerpt(excerpt)
-  } else {
-    solver.solve()
-  }
+  @table = @read_excerpt(positions) else solver.solve()
 }
 
 // Returns none unless each page is as it was when the file was checked.
-fn SavedTable.read_excerpt(self, positions: [Position]) -> Excerpt? {
+fn SavedTable.read_excerpt(self, positions: [Position]) -> Table? {
+  claim if result is some(table) { table is :excerpt(_) and table.knows_all(positions) }
+
   var excerpt = Excerpt.of(positions), buffer = [u8(0); page_size], done = 0
   while excerpt.next_byte(done) is some(wanted) {
     page = (table_file.packed_at + wanted) / page_size
@@ -83,7 +93,8 @@ fn SavedTable.read_excerpt(self, positions: [Position]) -> Excerpt? {
     done = end - table_file.packed_at
   }
 
-  excerpt
+  // A page's checksum can be made to match, though a verdict in it has been wiped.
+  Table.from_excerpt(excerpt)
 }
 
 // Anything else, such as a pipe, is read whole.

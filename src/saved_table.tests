@@ -68,3 +68,24 @@ test "a file that's overwritten, cut short or unreadable after it was checked is
   expect saved.table is :whole(_)
   expect saved.table.verdict(board.opening) == :draw
 }
+
+test "a verdict that's wiped after the file was checked isn't believed, even if the checksum holds" {
+  save_table()
+  var saved = SavedTable.open("table"), bytes = io.read("table")
+  wiped = address.address_of(board.opening)
+  at = table_file.packed_at + wiped / 4
+
+  // A multiple of the CRC's polynomial leaves the checksum as it was. This one's low bits are 11.
+  polynomial: u64 = 0x1_db71_0641
+  bytes.store_le64(
+    at,
+    bytes.load_le64(at) ^ ((polynomial ^ (polynomial << 1)) << (2 * (wiped % 4))),
+  )
+  expect verdicts.code_in(bytes[at], wiped) == 0
+  expect crc.crc32(0, bytes[..table_file.checksum_at]) == bytes.load_le32(table_file.checksum_at)
+  io.open_to_write("table").write_at(0, bytes)
+
+  saved.fetch([board.opening])
+  expect saved.table is :whole(_)
+  expect saved.table.verdict(board.opening) == :draw
+}

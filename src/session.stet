@@ -26,11 +26,17 @@ pub type Session {
 
 // Lists the positions whose verdicts `start` needs.
 pub fn needs_to_start(position: Position, person: Side) -> List<Position> {
+  claim every table: Table {
+    if table.knows_all(result) { can_respond(table, position, person) }
+  }
+
   if position.turn == person { [position] } else { oracle.needs(position) + [position] }
 }
 
 // Returns the session and its first words, which include the oracle's move if it goes first.
 pub fn start(table: Table, position: Position, person: Side, seed: u64) -> (Session, Text) {
+  proved require can_respond(table, position, person)
+
   var session = Session { game: Game.new(position, person), rng: random.new(seed) }
   text = "You are the {person.name}.\n{help}\n\n{session.respond(table)}"
   (session, text)
@@ -40,14 +46,30 @@ pub fn Session.prompt(self) -> Text { "Move {@game.moves_made + 1}> " }
 
 // Lists the positions whose verdicts `answer` needs for this line.
 pub fn Session.needs(self, line: [u8]) -> List<Position> {
+  claim every table: Table {
+    if table.knows_all(result) { @can_answer(table, line) }
+  }
+
   now = @game.position
   move = notation.parse_move(line) else return []
   if not rules.is_legal(now, move) { return [] }
   oracle.needs(rules.after(now, move)) + rules.next_positions(now) + [now]
 }
 
+pub spec fn Session.can_answer(self, table: Table, line: [u8]) -> Bool {
+  now = @game.position
+  move = notation.parse_move(line) else return true
+  if not rules.is_legal(now, move) { return true }
+  table.knows(now) and table.knows_moves(now) and oracle.can_choose(table, rules.after(now, move))
+}
+
+pub spec fn can_respond(table: Table, position: Position, person: Side) -> Bool {
+  table.knows(position) and (position.turn == person or oracle.can_choose(table, position))
+}
+
 pub fn Session.answer(edit self, table: Table, line: [u8]) -> Text {
   require not @is_over
+  proved require @can_answer(table, line)
 
   match line.trim().lower_ascii().utf8_lossy() {
     "" => ""
@@ -72,6 +94,8 @@ pub fn Session.leave(edit self) -> Text {
 
 // Says all that there is to say before the person's next move.
 fn Session.respond(edit self, table: Table) -> Text {
+  proved require can_respond(table, @game.position, @game.person)
+
   side = @game.person.opponent
   was_gloating = @has_gloated
   var text = ""

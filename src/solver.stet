@@ -20,6 +20,8 @@ const batch_size = 512
 const piece_size = 16_384
 
 pub fn solve() -> Table {
+  claim result.knows_everything()
+
   Table.from_packed(packed_verdicts()) else panic("the solver left a gap")
 }
 

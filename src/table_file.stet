@@ -45,6 +45,7 @@ pub spec fn is_intact(bytes: [u8]) -> Bool {
 
 pub fn decode(bytes: [u8]) -> Table {
   claim succeeds == is_intact(bytes)
+  claim if succeeds { result.knows_everything() }
   claim if succeeds {
     result is :whole(packed) and packed == bytes[packed_at..checksum_at]
   }

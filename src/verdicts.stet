@@ -6,7 +6,7 @@ part proofs/verdicts
 
 import ./address { Address, position_count }
 import ./board { Position }
-import ./rules { Verdict }
+import ./rules { Move, Verdict }
 
 pub const packed_size = position_count.ceil_div(4)
 
@@ -17,14 +17,27 @@ pub type Table = whole(Packed) | excerpt(Excerpt)
 
 // The verdicts at some chosen addresses, which are picked out of the table's pieces as they go by.
 pub type Excerpt { addresses: List<Address>, codes: List<u8> } where codes.size == addresses.size
+  claim @addresses.is_sorted()
+  claim every code in @codes { code <= 0b11 }
 
 // Returns none if these bytes leave an address unsolved.
 pub fn Table.from_packed(take packed: List<u8>) -> Table? {
   require packed.size == packed_size
   claim (result is not none) == are_sound(packed, 0)
-  claim if result is some(table) { table == :whole(packed) }
+  claim if result is some(table) { table == :whole(packed) and table.knows_everything() }
 
   if is_complete(packed, 0) { :whole(packed) } else { none }
+}
+
+// Returns none if any of the excerpt's verdicts wasn't found, or was missing from the table.
+pub fn Table.from_excerpt(take excerpt: Excerpt) -> Table? {
+  claim if result is some(table) {
+    table == :excerpt(excerpt) and every at: Address {
+      if excerpt.wants(at) { table.code_at(at) != 0 }
+    }
+  }
+
+  if excerpt.codes.has(0) { none } else { :excerpt(excerpt) }
 }
 
 // Says whether a piece of the packed verdicts, which starts at byte `at`, has none missing.
@@ -81,16 +94,18 @@ simd fn has_no_gap(bytes: [u8]) -> Bool {
 }
 
 pub fn Table.verdict(self, position: Position) -> Verdict {
+  proved require @knows(position)
+  claim result == @says(position)
+  claim never panics
+
   @verdict_at(address.address_of(position))
 }
 
 pub fn Table.verdict_at(self, at: Address) -> Verdict {
-  code = match self {
-    :whole(packed) => code_in(packed[at / 4], at)
-    :excerpt(excerpt) => excerpt.code_at(at)
-  }
+  proved require @code_at(at) != 0
+  claim never panics
 
-  match code {
+  match @code_at(at) {
     0b01 => :fox_wins
     0b10 => :geese_win
     0b11 => :draw
@@ -98,7 +113,52 @@ pub fn Table.verdict_at(self, at: Address) -> Verdict {
   }
 }
 
+// Returns an address's two bits, or 0 if the table doesn't have them.
+pub fn Table.code_at(self, at: Address) -> u8 {
+  claim result <= 0b11
+  claim never panics
+
+  match self {
+    :whole(packed) => code_in(packed[at / 4], at)
+    :excerpt(excerpt) => excerpt.code_at(at)
+  }
+}
+
+pub spec fn Table.knows(self, position: Position) -> Bool {
+  opaque
+
+  @code_at(address.address_of(position)) != 0
+}
+
+// The verdict that a position's two bits stand for, as README.md gives them.
+pub spec fn Table.says(self, position: Position) -> Verdict {
+  opaque
+
+  code = @code_at(address.address_of(position))
+  if code == 1 { :fox_wins } else if code == 2 { :geese_win } else { :draw }
+}
+
+pub spec fn Table.knows_all(self, positions: [Position]) -> Bool {
+  every position in positions { @knows(position) }
+}
+
+// It has the verdict after each legal move.
+pub spec fn Table.knows_moves(self, position: Position) -> Bool {
+  every move: Move {
+    if rules.is_legal(position, move) { @knows(rules.after(position, move)) }
+  }
+}
+
+pub spec fn Table.knows_everything(self) -> Bool {
+  every at: Address { @code_at(at) != 0 }
+}
+
+pub spec fn Excerpt.wants(self, at: Address) -> Bool { @addresses.has(at) }
+
 pub fn Excerpt.of(positions: [Position]) -> Excerpt {
+  claim every position in positions { result.wants(address.address_of(position)) }
+  claim every at: Address { result.code_at(at) == 0 }
+
   var addresses = positions.map(position => address.address_of(position))
   addresses.sort()
   Excerpt { codes: List.filled(addresses.size, u8(0)), addresses }
@@ -106,7 +166,28 @@ pub fn Excerpt.of(positions: [Position]) -> Excerpt {
 
 // Picks its verdicts out of a piece of the packed ones, which starts at byte `at`.
 pub fn Excerpt.take_from(edit self, piece: [u8], at: Size) {
+  claim @addresses == old @addresses
+  claim every wanted: Address {
+    @code_at(wanted)
+      == if @wants(wanted) and at <= wanted / 4 < at + piece.size {
+        code_in(piece[wanted / 4 - at], wanted)
+      } else {
+        (old self).code_at(wanted)
+      }
+  }
+
+  claim never panics
+
   for i in @addresses.partition_point(wanted => wanted / 4 < at)..@addresses.size {
+    invariant every j, wanted in @addresses {
+      @codes[j]
+        == if j < i and at <= wanted / 4 < at + piece.size {
+          code_in(piece[wanted / 4 - at], wanted)
+        } else {
+          (old @codes)[j]
+        }
+    }
+
     byte = piece.get(@addresses[i] / 4 - at) else return
     @codes[i] = code_in(byte, @addresses[i])
   }
@@ -118,12 +199,12 @@ pub fn Excerpt.next_byte(self, at: Size) -> Size? {
   wanted / 4
 }
 
-fn Excerpt.code_at(self, at: Address) -> u8 {
+pub fn Excerpt.code_at(self, at: Address) -> u8 {
   i = @addresses.partition_point(wanted => wanted < at)
   if @addresses.get(i) == at { @codes[i] } else { 0 }
 }
 
-fn code_in(byte: u8, at: Address) -> u8 { (byte >> (2 * (at % 4))) & 0b11 }
+pub fn code_in(byte: u8, at: Address) -> u8 { (byte >> (2 * (at % 4))) & 0b11 }
 
 // Each of the byte's four addresses has a verdict.
 pub spec fn is_full(byte: u8) -> Bool {

@@ -7,6 +7,8 @@ import ../src/rules { Verdict }
 import ../src/verdicts { Table }
 
 pub fn checked_verdict(table: Table, at: Address) -> Verdict {
+  proved require table.knows_everything()
+
   position = address.position_at(at)
   if address.address_of(position) != at { fail Flaw.wrong_board(at) }
   verdict = table.verdict_at(at)
@@ -15,6 +17,8 @@ pub fn checked_verdict(table: Table, at: Address) -> Verdict {
 }
 
 fn verdict_from_moves(table: Table, position: Position) -> Verdict {
+  proved require table.knows_everything()
+
   results = rules.moves(position).map(move => table.verdict(rules.after(position, move)))
   best = results.max_by(verdict => verdict.worth_to(position.turn))
   best else rules.outcome(position) else panic("a game with no moves has an outcome")
