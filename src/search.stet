@@ -1,0 +1,79 @@
+// The plain exhaustive search, as a definition for claims to use. It's never built.
+import ./board { Position }
+import ./rules { Move, Verdict, after, can_move, countdown, final_verdict, is_legal, win_for }
+import ./verdicts { Table }
+
+// What a search of every line of play finds: the side to move takes the best that's on offer.
+pub spec fn searched(position: Position) -> Verdict {
+  opaque
+
+  decreases countdown(position)
+
+  if not can_move(position) { return final_verdict(position) }
+  win = win_for(position.turn)
+  if any move: Move {
+    is_legal(position, move) and searched(after(position, move)) == win
+  } {
+    win
+  } else if any move: Move {
+    is_legal(position, move) and searched(after(position, move)) == :draw
+  } {
+    :draw
+  } else {
+    win_for(position.turn.opponent)
+  }
+}
+
+// Each verdict that the table has is the one that the search finds.
+pub spec fn is_right(table: Table) -> Bool {
+  every position: Position {
+    if table.knows(position) { table.says(position) == searched(position) }
+  }
+}
+
+// A finished game has its outcome, and any other position has the verdict of its best move.
+pub spec fn follows_rules(table: Table, position: Position) -> Bool {
+  verdict = table.says(position)
+  if not can_move(position) { return verdict == final_verdict(position) }
+  (any move: Move {
+    is_legal(position, move) and table.says(after(position, move)) == verdict
+  })
+    and every move: Move {
+      if is_legal(position, move) {
+        table.says(after(position, move)).worth_to(position.turn) <= verdict.worth_to(position.turn)
+      }
+    }
+}
+
+// So a table can be tested without a search, by looking one move ahead of each position.
+pub proof fn one_move_ahead_is_enough(table: Table, position: Position) {
+  require every each: Position { follows_rules(table, each) }
+  decreases countdown(position)
+  claim table.says(position) == searched(position)
+
+  prove follows_rules(table, position)
+  prove every move: Move {
+    if is_legal(position, move) {
+      table.says(after(position, move)) == searched(after(position, move))
+    }
+  } by {
+    one_move_ahead_is_enough(table, after(position, move))
+  }
+
+  unfold searched(position)
+}
+
+// No move improves the verdict for the side that makes it.
+pub proof fn no_move_improves(position: Position, move: Move) {
+  require is_legal(position, move)
+  claim searched(after(position, move)).worth_to(position.turn)
+    <= searched(position).worth_to(position.turn)
+}
+
+// If the game goes on, some move leaves its verdict as it is.
+pub proof fn some_move_keeps(position: Position) {
+  require can_move(position)
+  claim any move: Move {
+    is_legal(position, move) and searched(after(position, move)) == searched(position)
+  }
+}
