@@ -3,6 +3,7 @@ import random
 import ./board { Position, Side }
 import ./oracle
 import ./rules { Move, Verdict }
+import ./search { is_lost_for, is_right, keeps_verdict, searched }
 import ./verdicts { Table }
 
 // A move that made the person's verdict worse. `number` counts their own moves from 1, and `better`
@@ -21,12 +22,48 @@ pub type Game {
   pub readonly person: Side,
   pub readonly moves_made: Int = 0,
   pub readonly slips: List<Slip> = [],
+  pub readonly start: ProofOnly<Position>,
+  // Every table that it has been given was right.
+  pub readonly is_informed: ProofOnly<Bool> = proof_only(true),
+}
+  // Each slip tells the truth, and the verdict hasn't changed since the last one.
+  claim if @is_informed {
+    every slip in @slips { is_true(slip, @person) }
+  }
+  claim if @is_informed {
+    searched(@position) == if @slips.last() is some(slip) { slip.after } else { searched(@start) }
+  }
+
+  // Every move brings the end nearer.
+  claim 0 <= @moves_made <= rules.countdown(@start) - rules.countdown(@position)
+
+  // A game that's lost stays lost, whoever moves.
+  claim every method {
+    if @is_informed and is_lost_for(old @position, @person) { is_lost_for(@position, @person) }
+  }
+
+  claim every method { @person == old @person and @start == old @start }
+
+// The person's move did make their verdict worse, and `better` has just the moves that wouldn't.
+pub spec fn is_true(slip: Slip, person: Side) -> Bool {
+  slip.position.turn == person
+    and rules.is_legal(slip.position, slip.move)
+    and slip.before == searched(slip.position)
+    and slip.after == searched(rules.after(slip.position, slip.move))
+    and slip.after.worth_to(person) < slip.before.worth_to(person)
+    and every move: Move { slip.better.has(move) == keeps_verdict(slip.position, move) }
 }
 
-pub fn Game.new(position: Position, person: Side) -> Game { Game { position, person } }
+pub fn Game.new(position: Position, person: Side) -> Game {
+  claim result.position == position and result.start == position and result.person == person
+  claim result.is_informed and result.slips.is_empty() and result.moves_made == 0
+
+  Game { position, person, start: proof_only(position) }
+}
 
 pub fn Game.is_lost(self, table: Table) -> Bool {
   proved require table.knows(@position)
+  claim if is_right(table) { result == is_lost_for(@position, @person) }
 
   table.verdict(@position) == rules.win_for(@person.opponent)
 }
@@ -34,7 +71,25 @@ pub fn Game.is_lost(self, table: Table) -> Bool {
 pub fn Game.play_person(edit self, table: Table, move: Move) {
   require @position.turn == @person, rules.is_legal(@position, move)
   proved require table.knows(@position), table.knows_moves(@position)
-  claim @position == rules.after(old @position, move) and @person == old @person
+  claim @position == rules.after(old @position, move) and @moves_made == old @moves_made + 1
+  claim @is_informed == (old @is_informed and is_right(table))
+
+  // The move is recorded exactly when it gives something away.
+  claim if is_right(table) {
+    if keeps_verdict(old @position, move) {
+      @slips == old @slips
+    } else {
+      @slips.last() is some(slip)
+        and @slips == old @slips + [slip]
+        and (slip.number, slip.position, slip.move) == (@moves_made, old @position, move)
+    }
+  }
+
+  claim never panics
+
+  proof search.no_move_improves(@position, move)
+  proof if is_right(table) { oracle.best_moves_keep_the_verdict(table, @position) }
+  @is_informed = proof_only(@is_informed and is_right(table))
 
   position = @position
   @position = rules.after(position, move)
@@ -49,8 +104,23 @@ pub fn Game.play_person(edit self, table: Table, move: Move) {
 // Returns none if it isn't the oracle's turn, or the game is over.
 pub fn Game.play_oracle(edit self, table: Table, edit rng: random.Rng) -> Move? {
   proved require @position.turn == @person or oracle.can_choose(table, @position)
+  claim (result is none) == (old @position.turn == @person or not rules.can_move(old @position))
+  claim if result is some(move) {
+    rules.is_legal(old @position, move) and @position == rules.after(old @position, move)
+  } else {
+    @position == old @position
+  }
 
+  claim @slips == old @slips and @moves_made == old @moves_made
+  claim @is_informed == (old @is_informed and is_right(table))
+
+  // The oracle never gives anything away.
+  claim if is_right(table) { searched(@position) == searched(old @position) }
+  claim never panics
+
+  @is_informed = proof_only(@is_informed and is_right(table))
   if @position.turn == @person { return none }
+  proof if is_right(table) { oracle.best_moves_keep_the_verdict(table, @position) }
   move = try oracle.choose(table, @position, edit rng)
   @position = rules.after(@position, move)
   move

@@ -2,6 +2,7 @@
 import random
 import ./board { Position }
 import ./rules { Move }
+import ./search { is_right, keeps_verdict, searched }
 import ./verdicts { Table }
 
 // Returns what a move is worth to the side that makes it: 1 if it wins, 0 if it draws, or else -1.
@@ -118,5 +119,24 @@ pub spec fn is_best(table: Table, position: Position, move: Move) -> Bool {
     if rules.is_legal(position, other) {
       worth(table, position, other) <= worth(table, position, move)
     }
+  }
+}
+
+// By a table that's right, the best moves are just those that give nothing away.
+pub proof fn best_moves_keep_the_verdict(table: Table, position: Position) {
+  require is_right(table), table.knows_moves(position)
+  claim every move: Move {
+    is_best(table, position, move) == keeps_verdict(position, move)
+  }
+
+  if not rules.can_move(position) { return }
+  search.some_move_keeps(position)
+  prove every move: Move {
+    if rules.is_legal(position, move) {
+      worth(table, position, move) == searched(rules.after(position, move)).worth_to(position.turn)
+        and worth(table, position, move) <= searched(position).worth_to(position.turn)
+    }
+  } by {
+    search.no_move_improves(position, move)
   }
 }

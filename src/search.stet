@@ -1,5 +1,5 @@
 // The plain exhaustive search, as a definition for claims to use. It's never built.
-import ./board { Position }
+import ./board { Position, Side }
 import ./rules { Move, Verdict, after, can_move, countdown, final_verdict, is_legal, win_for }
 import ./verdicts { Table }
 
@@ -22,6 +22,16 @@ pub spec fn searched(position: Position) -> Verdict {
   } else {
     win_for(position.turn.opponent)
   }
+}
+
+// However this side plays, the other can beat it.
+pub spec fn is_lost_for(position: Position, side: Side) -> Bool {
+  searched(position) == win_for(side.opponent)
+}
+
+// The move is legal, and gives nothing away.
+pub spec fn keeps_verdict(position: Position, move: Move) -> Bool {
+  is_legal(position, move) and searched(after(position, move)) == searched(position)
 }
 
 // Each verdict that the table has is the one that the search finds.
@@ -73,7 +83,5 @@ pub proof fn no_move_improves(position: Position, move: Move) {
 // If the game goes on, some move leaves its verdict as it is.
 pub proof fn some_move_keeps(position: Position) {
   require can_move(position)
-  claim any move: Move {
-    is_legal(position, move) and searched(after(position, move)) == searched(position)
-  }
+  claim any move: Move { keeps_verdict(position, move) }
 }
