@@ -6,6 +6,7 @@ import ./game { Game, Slip }
 import ./notation { move_text, position_text }
 import ./oracle
 import ./rules { Move, Verdict }
+import ./search { is_lost_for, is_right }
 import ./taunts
 import ./verdicts { Table }
 
@@ -22,6 +23,27 @@ pub type Session {
   rng: random.Rng,
   has_gloated: Bool = false,
   pub readonly is_over: Bool = false,
+  // Every table that it has been given was right.
+  pub readonly is_informed: ProofOnly<Bool>,
+}
+  claim if @is_informed { @game.is_informed }
+
+  // Once the oracle has gloated, the game is lost, and can only end in the oracle's win.
+  claim if @is_informed and @has_gloated { is_lost_for(@game.position, @game.person) }
+  claim if @is_informed and @has_gloated and not rules.can_move(@game.position) {
+    rules.final_verdict(@game.position) == rules.win_for(@game.person.opponent)
+  }
+
+  // A gloat is never taken back, and nobody changes sides.
+  claim every method {
+    (@has_gloated or not old @has_gloated) and @game.person == old @game.person
+  }
+
+// The oracle has said and done all that it should. It has gloated if the game is lost, and unless
+// the game is over, the person has a move to make.
+pub spec fn Session.is_up_to_date(self) -> Bool {
+  (not @is_informed or @has_gloated == is_lost_for(@game.position, @game.person))
+    and (@is_over or (@game.position.turn == @game.person and rules.can_move(@game.position)))
 }
 
 // Lists the positions whose verdicts `start` needs.
@@ -36,8 +58,17 @@ pub fn needs_to_start(position: Position, person: Side) -> List<Position> {
 // Returns the session and its first words, which include the oracle's move if it goes first.
 pub fn start(table: Table, position: Position, person: Side, seed: u64) -> (Session, Text) {
   proved require can_respond(table, position, person)
+  claim result.0.is_up_to_date() and result.0.is_informed == is_right(table)
+  claim result.0.game.person == person and result.0.game.start == position
+  claim if is_right(table) { result.0.has_gloated == is_lost_for(position, person) }
+  claim never panics
 
-  var session = Session { game: Game.new(position, person), rng: random.new(seed) }
+  var session = Session {
+    game: Game.new(position, person),
+    rng: random.new(seed),
+    is_informed: proof_only(is_right(table)),
+  }
+
   text = "You are the {person.name}.\n{help}\n\n{session.respond(table)}"
   (session, text)
 }
@@ -69,7 +100,23 @@ pub spec fn can_respond(table: Table, position: Position, person: Side) -> Bool 
 
 pub fn Session.answer(edit self, table: Table, line: [u8]) -> Text {
   require not @is_over
-  proved require @can_answer(table, line)
+  proved require @is_up_to_date(), @can_answer(table, line)
+  claim @is_up_to_date() and @is_informed == (old @is_informed and is_right(table))
+
+  // The only move that's made for the person is the one that they typed.
+  claim before Game.play_person(_, _, move) { notation.parse_move(line) == move }
+  claim Game.play_person.calls.size <= 1
+
+  // If it gloats now, this line is the move that lost, and that's the last slip.
+  claim if @is_informed and @has_gloated and not old @has_gloated {
+    @game.slips.last() is some(slip)
+      and notation.parse_move(line) == slip.move
+      and (slip.number, slip.position) == (old @game.moves_made + 1, old @game.position)
+  }
+
+  claim never panics
+
+  @is_informed = proof_only(@is_informed and is_right(table))
 
   match line.trim().lower_ascii().utf8_lossy() {
     "" => ""
@@ -88,6 +135,9 @@ pub fn Session.answer(edit self, table: Table, line: [u8]) -> Text {
 
 // Ends a game that isn't finished.
 pub fn Session.leave(edit self) -> Text {
+  claim @is_over and @has_gloated == old @has_gloated and @is_informed == old @is_informed
+  claim @game == old @game
+
   @is_over = true
   "You left the game.\n{@review()}"
 }
@@ -95,6 +145,21 @@ pub fn Session.leave(edit self) -> Text {
 // Says all that there is to say before the person's next move.
 fn Session.respond(edit self, table: Table) -> Text {
   proved require can_respond(table, @game.position, @game.person)
+  proved require not @is_over, not @is_informed or is_right(table)
+  claim @is_up_to_date() and @is_informed == old @is_informed
+  claim @is_over == not rules.can_move(@game.position)
+  claim @game.slips == old @game.slips and @game.start == old @game.start
+  claim if @is_informed {
+    @has_gloated == is_lost_for(old @game.position, @game.person)
+  }
+
+  // The gloat is spoken just once, and comes first, with the blame right after it.
+  claim taunts.gloat.calls.size == Int(@has_gloated and not old @has_gloated)
+  claim if @has_gloated and not old @has_gloated {
+    any taunts.gloat(_, _) returned words { result.starts_with(spoken(words) + (old self).blame()) }
+  }
+
+  claim never panics
 
   side = @game.person.opponent
   was_gloating = @has_gloated
@@ -125,6 +190,19 @@ fn Session.respond(edit self, table: Table) -> Text {
 }
 
 fn Session.blame(self) -> Text {
+  proved require not @is_informed or is_lost_for(@game.position, @game.person)
+
+  // It blames the move that led from a game that wasn't lost to one that was, if there was one.
+  claim if @is_informed {
+    if @game.slips.last() is some(slip) {
+      result == slip_text(slip, @game.person)
+        and not is_lost_for(slip.position, @game.person)
+        and is_lost_for(rules.after(slip.position, slip.move), @game.person)
+    } else {
+      is_lost_for(@game.start, @game.person)
+    }
+  }
+
   slip = @game.slips.last() else return "You were lost before you made a move."
   slip_text(slip, @game.person)
 }
