@@ -1,6 +1,7 @@
 // Reads the table's file without holding it in memory. All of it is checked every time.
 import crc
 import io
+import ./address { Address }
 import ./board { Position }
 import ./solver
 import ./table_file { Checker, file_size }
@@ -12,6 +13,8 @@ const buffer_size = 16_384
 // Passes each piece of the packed verdicts to `visit`, with the number of bytes before it. They
 // mustn't be believed unless this succeeds.
 pub fn scan(path: Path, visit: fn([u8], Size)) {
+  claim if succeeds { Checker.finish returned _ }
+
   file = io.open(path)
   var checker = Checker.new()
   if is_ordinary(file) {
@@ -28,6 +31,7 @@ pub fn scan(path: Path, visit: fn([u8], Size)) {
 // Checks the whole file, and keeps the verdicts of these positions.
 pub fn look_up(path: Path, positions: [Position]) -> Table {
   claim if succeeds { result.knows_all(positions) }
+  claim if succeeds { scan returned _ }
 
   var excerpt = Excerpt.of(positions)
   scan(path, (piece, at) => excerpt.take_from(piece, at))
@@ -48,6 +52,8 @@ pub type SavedTable {
   claim @table is :excerpt(_) or @table.knows_everything()
 
 pub fn SavedTable.open(path: Path) -> SavedTable {
+  claim if succeeds { Checker.finish returned _ or table_file.decode returned _ }
+
   file = io.open(path)
   if not is_ordinary(file) {
     table = table_file.decode(file.read_all(max_bytes: file_size))
@@ -77,10 +83,19 @@ pub fn SavedTable.fetch(edit self, positions: [Position]) {
 
 // Returns none unless each page is as it was when the file was checked.
 fn SavedTable.read_excerpt(self, positions: [Position]) -> Table? {
+  claim never uses files except [files.read]
+  claim every contents: List<u8> {
+    if result is some(table) and io.holds(@file.name, contents) { is_read_from(table, contents) }
+  }
+
   claim if result is some(table) { table is :excerpt(_) and table.knows_all(positions) }
 
   var excerpt = Excerpt.of(positions), buffer = [u8(0); page_size], done = 0
   while excerpt.next_byte(done) is some(wanted) {
+    invariant every contents: List<u8> {
+      if io.holds(@file.name, contents) { is_read_from(:excerpt(excerpt), contents) }
+    }
+
     page = (table_file.packed_at + wanted) / page_size
     start = page * page_size
     end = min(start + page_size, table_file.checksum_at)
@@ -95,6 +110,15 @@ fn SavedTable.read_excerpt(self, positions: [Position]) -> Table? {
 
   // A page's checksum can be made to match, though a verdict in it has been wiped.
   Table.from_excerpt(excerpt)
+}
+
+// Each verdict that the table has is the one at its address in the file.
+pub spec fn is_read_from(table: Table, contents: [u8]) -> Bool {
+  every at: Address {
+    table.code_at(at) == 0
+      or (contents.get(table_file.packed_at + at / 4) is some(byte)
+        and table.code_at(at) == verdicts.code_in(byte, at))
+  }
 }
 
 // Anything else, such as a pipe, is read whole.

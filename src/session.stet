@@ -106,6 +106,11 @@ pub fn Session.answer(edit self, table: Table, line: [u8]) -> Text {
   // The only move that's made for the person is the one that they typed.
   claim before Game.play_person(_, _, move) { notation.parse_move(line) == move }
   claim Game.play_person.calls.size <= 1
+  claim if notation.parse_move(line) is some(move) and rules.is_legal(old @game.position, move) {
+    @game.moves_made == old @game.moves_made + 1
+  } else {
+    @game == old @game
+  }
 
   // If it gloats now, this line is the move that lost, and that's the last slip.
   claim if @is_informed and @has_gloated and not old @has_gloated {
