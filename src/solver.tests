@@ -1,7 +1,7 @@
 import random
 import ./model { Model, random_position }
 import ./notation { position_text }
-import ./plain_solver
+import ../test/plain_solver
 import ./rules { Verdict }
 
 test "verdicts agree with a plain exhaustive search on small endings" {

@@ -1,5 +1,5 @@
 import ./board { Points, all_points, has, points_in }
-import ./plain_solver { Row, Rows }
+import ../test/plain_solver { Row, Rows }
 import ./solver
 
 test "a row reads back, whole or an address at a time, and spills into no other" (

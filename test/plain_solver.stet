@@ -1,9 +1,9 @@
 // The plain version of the solver. It solves a row at a time, in a table that's kept whole.
-import ./address
-import ./board { Direction, Flock, Points, Side, all_points, max_geese, only, points_in }
-import ./rows { spread }
-import ./rules { geese_to_draw }
-import ./verdicts { packed_size }
+import ../src/address
+import ../src/board { Direction, Flock, Points, Side, all_points, max_geese, only, points_in }
+import ../src/rows { spread }
+import ../src/rules { geese_to_draw }
+import ../src/verdicts { packed_size }
 
 // The spare bytes let any row be read or written as one word.
 pub data Rows { bytes: List<u8> }
@@ -112,6 +112,8 @@ pub fn Rows.fill_row(edit self, geese: Flock, turn: Side, row: Row) {
 
 // Moves bit 2n to bit n, and drops the odd bits.
 inline fn even_bits(pairs: u64) -> u32 {
+  claim every n in 0..32 { u64((result >> n) & 1) == (pairs >> (2 * n)) & 1 } by bits
+
   var bits = pairs & 0x5555_5555_5555_5555
   bits = (bits | (bits >> 1)) & 0x3333_3333_3333_3333
   bits = (bits | (bits >> 2)) & 0x0f0f_0f0f_0f0f_0f0f
