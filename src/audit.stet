@@ -5,7 +5,7 @@
 // the verdicts that a position needs have arrived by the time that it does.
 import ./address { Address, FlockSize, flock_count, flock_start, position_count, row_size }
 import ./blocks { Block, Link, Links, in_ring, lanes, low_point_count, low_points, ring_size, span }
-import ./board { Direction, Points, Position, Side, max_geese, only, point_count, points_in }
+import ./board { Direction, Point, Points, Position, Side, max_geese, only, point_count, points_in }
 import ./rows { Row }
 import ./rules { geese_to_draw }
 
@@ -294,9 +294,7 @@ inline fn best_jumps(block: Block, smaller_rows: [u64], edit best: [Row]) {
   for goose in points_in(block.high) {
     next = smaller_rows[block.smaller(only(goose)).start()..][..span]
     for at in 0..count by lanes {
-      for k in 0..lanes {
-        best[at + k] |= rows.beyond(next[at + k], goose) & jump_starts[goose]
-      }
+      for k in 0..lanes { best[at + k] |= jumps_over(goose, next[at + k]) }
     }
   }
 
@@ -305,9 +303,16 @@ inline fn best_jumps(block: Block, smaller_rows: [u64], edit best: [Row]) {
   for goose in 0..low_point_count {
     if jump_starts[goose] == 0 { continue }
     for link in blocks.additions(block.low_size() - 1, goose) {
-      best[Int(link.after)] |= rows.beyond(next[Int(link.before)], goose) & jump_starts[goose]
+      best[Int(link.after)] |= jumps_over(goose, next[Int(link.before)])
     }
   }
+}
+
+// Gives each point the verdict after a jump over the goose, from the mirrored row that lacks it.
+inline fn jumps_over(goose: Point, mirror: u64) -> Row {
+  claim rows.has_jumps(result, mirror, goose) by { cases goose }
+
+  rows.beyond(mirror, goose) & jump_starts[goose]
 }
 
 // The points from which the fox can jump over each point.
@@ -325,6 +330,8 @@ fn list_jump_starts() -> [Row; point_count] {
 }
 
 inline fn best_steps(row: Row) -> Row {
+  claim if row & ~rows.everywhere == 0 { rows.has_best_steps(result, row) } by bits
+
   var best: Row = 0
   for direction in Direction.all {
     shift = 2 * direction.offset
@@ -336,6 +343,8 @@ inline fn best_steps(row: Row) -> Row {
 
 // Returns the points on which the fox leaves these geese no move.
 inline fn stuck(taken: Row) -> Row {
+  claim if rows.is_flock(taken) { rows.has_stuck_points(result, taken) } by bits
+
   var targets: Row = 0
   for direction in advances {
     targets |= ((taken & rows.on(direction.starts)) >> (-2 * direction.offset)) & ~taken

@@ -179,6 +179,32 @@ pub spec fn is_allowed(position: Position, from: Point, to: Point) -> Bool {
   }
 }
 
+// The lines alone, whatever is on the board. The solver and the audit work from these.
+pub spec fn is_step(from: Point, to: Point) -> Bool {
+  (down, across) = ((from / 5 - to / 5).abs(), (from % 5 - to % 5).abs())
+  down + across == 1 or (down == 1 and across == 1 and from % 2 == 0)
+}
+
+pub spec fn is_advance(from: Point, to: Point) -> Bool { is_step(from, to) and to / 5 < from / 5 }
+
+pub spec fn is_jump_over(from: Point, goose: Point) -> Bool {
+  is_step(from, goose)
+    and 0 <= 2 * (goose / 5) - from / 5 < 5
+    and 0 <= 2 * (goose % 5) - from % 5 < 5
+}
+
+pub proof fn moves_follow_the_lines(position: Position, from: Point, to: Point) {
+  require position.geese.count_ones() > 3, not has(position.geese, to), to != position.fox
+
+  spec middle = (from + to) / 2
+  claim is_allowed(position, from, to) == match position.turn {
+    :geese => has(position.geese, from) and is_advance(from, to)
+    :fox => from == position.fox
+      and (is_step(from, to)
+        or (from + to == 2 * middle and is_jump_over(from, middle) and has(position.geese, middle)))
+  } by bits
+}
+
 // A goose that moves takes up its new point, and the fox eats one that it passes over.
 spec fn has_goose_after(position: Position, move: Move, point: Point) -> Bool {
   opaque

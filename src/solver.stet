@@ -7,7 +7,9 @@
 // audit.stet checks this module's work, so the two mustn't share their code for the rules.
 import ./address { FlockSize, flock_count }
 import ./blocks { Block, Link, Links, in_ring, lanes, low_point_count, low_points, ring_size, span }
-import ./board { Direction, Points, all_points, max_geese, only, point_count, points_in, width }
+import ./board {
+  Direction, Point, Points, all_points, max_geese, only, point_count, points_in, width,
+}
 import ./packer { Packer }
 import ./rows { Row }
 import ./rules { geese_to_draw }
@@ -177,9 +179,7 @@ inline fn find_jumps(block: Block, smaller: [u64], taken: [Row], edit best: [Row
   for goose in points_in(block.high & ~corners) {
     next = smaller[block.smaller(only(goose)).start()..][..span]
     for at in 0..count by lanes {
-      for k in 0..lanes {
-        best[at + k] |= rows.beyond(next[at + k], goose) & jump_starts[goose]
-      }
+      for k in 0..lanes { best[at + k] |= jumps_over(goose, next[at + k]) }
     }
   }
 
@@ -188,7 +188,7 @@ inline fn find_jumps(block: Block, smaller: [u64], taken: [Row], edit best: [Row
   for goose in 0..low_point_count {
     if board.has(corners, goose) { continue }
     for link in blocks.additions(block.low_size() - 1, goose) {
-      best[Int(link.after)] |= rows.beyond(next[Int(link.before)], goose) & jump_starts[goose]
+      best[Int(link.after)] |= jumps_over(goose, next[Int(link.before)])
     }
   }
 }
@@ -214,6 +214,8 @@ inline fn settle(block: Block, jumps: [Row; span], edit geese_turn: [Row], edit 
 
 // Gives each point the best of the verdicts that are one step away.
 inline fn steps_onto(row: Row) -> Row {
+  claim if row & ~rows.everywhere == 0 { rows.has_best_steps(result, row) } by bits
+
   across = sideways(row)
   upright = row | (across & without_diagonals)
   (across | (upright <<% (2 * width)) | (upright >> (2 * width))) & rows.everywhere
@@ -221,6 +223,8 @@ inline fn steps_onto(row: Row) -> Row {
 
 // Returns the points on which the fox leaves these geese no move.
 inline fn stuck(taken: Row) -> Row {
+  claim if rows.is_flock(taken) { rows.has_stuck_points(result, taken) } by bits
+
   targets = ((taken | (sideways(taken) & without_diagonals)) >> (2 * width)) & ~taken
   marks = targets & rows.holds
   if marks == 0 { rows.everywhere } else if marks & (marks -% 1) == 0 { targets } else { 0 }
@@ -309,6 +313,13 @@ fn advance_links(low_size: FlockSize, movers: Points) -> List<Link> {
   }
 
   links
+}
+
+// Gives each point the verdict after a jump over the goose, from the mirrored row that lacks it.
+inline fn jumps_over(goose: Point, mirror: u64) -> Row {
+  claim rows.has_jumps(result, mirror, goose) by { cases goose }
+
+  rows.beyond(mirror, goose) & jump_starts[goose]
 }
 
 // The points from which the fox can jump over each point.
