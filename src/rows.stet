@@ -59,6 +59,8 @@ pub spec fn is_flock(taken: Row) -> Bool {
 
 // Counts the free points below this one, which gives its place in a saved row.
 pub spec fn place(taken: Row, point: Point) -> Int {
+  claim 0 <= result <= point by bits
+
   point - (taken & holds & ((u64(1) << (2 * point)) - 1)).count_ones()
 }
 

@@ -218,6 +218,21 @@ pub spec fn is_sound(byte: u8, at: Int) -> Bool {
   }
 }
 
+// The two bits at this index of some packed bytes, or 0 if they don't reach that far.
+pub spec fn slot(bytes: [u8], at: Int) -> u8 {
+  if 0 <= at < 4 * bytes.size { (bytes[at / 4] >> (2 * (at % 4))) & 0b11 } else { 0 }
+}
+
 pub spec fn are_sound(piece: [u8], at: Int) -> Bool {
   every i in 0..piece.size { is_sound(piece[i], at + i) }
+}
+
+// So a word can be loaded or stored in place of 32 verdicts.
+pub proof fn word_has_slots(bytes: [u8], at: Int) {
+  require 0 <= at, at + 8 <= bytes.size
+  claim every n in 0..32 {
+    slot(bytes, 4 * at + n) == (bytes.load_le64(at) >> (2 * n)) & 0b11
+  } by {
+    cases n
+  }
 }
