@@ -143,6 +143,7 @@ pub fn rank_of(geese: Flock) -> Int {
 
 pub fn flock_at(size: FlockSize, rank: Int) -> Flock {
   require 0 <= rank < flock_count(size)
+  claim result == unranked(point_count, size, rank)
   claim result.count_ones() == size and ranked(result) == rank
   claim never panics
 

@@ -3,11 +3,14 @@
 // If each finished game has its outcome, and each other position has the verdict of its best move,
 // then every verdict is exact, since no game goes on for ever. Every move leads to a lower row, so
 // the verdicts that a position needs have arrived by the time that it does.
+part proofs/audit
+
 import ./address { Address, FlockSize, flock_count, flock_start, position_count, row_size }
 import ./blocks { Block, Link, Links, in_ring, lanes, low_point_count, low_points, ring_size, span }
 import ./board { Direction, Point, Points, Position, Side, max_geese, only, point_count, points_in }
-import ./rows { Row }
+import ./rows { Row, pair }
 import ./rules { geese_to_draw }
+import ./verdicts { slot }
 
 pub data Tally { fox_wins: Int, geese_win: Int, draws: Int }
 
@@ -128,8 +131,16 @@ inline fn Batch.list_flocks(edit self, first: Block, room: Int) -> Block? {
 
 // Checks that unranking gives each flock back.
 inline fn Batch.check_addresses(self, size: FlockSize, rank: Size) {
+  claim if succeeds and rank + @count <= flock_count(size) {
+    every i in 0..@count { @flocks[i] == address.flock_at(size, rank + i) }
+  }
+
   var found = [u32(0); batch_size]
   for at in 0..@count by 64 {
+    invariant if rank + @count <= flock_count(size) {
+      every i in 0..min(at, @count) { found[i] == address.flock_at(size, rank + i) }
+    }
+
     var ranks = [u32(0); 64]
     for k in 0..64 { ranks[k] = u32(rank) + u32(at + k) }
     flocks = address.flocks_at(size, ranks)
@@ -144,8 +155,18 @@ inline fn Batch.check_addresses(self, size: FlockSize, rank: Size) {
 
 // Reads the saved rows, from the address `start` in these bytes.
 inline fn Batch.unpack(edit self, bytes: [u8], start: Size, size: FlockSize) {
+  claim @count == old @count and @flocks == old @flocks
+  claim every i in 0..@count {
+    @taken[i] == rows.on(@flocks[i]) and @has_saved_rows(i, bytes, start, size)
+  }
+
   var at = start
   for i in 0..@count {
+    invariant at == start + 2 * row_size(size) * i
+    invariant every j in 0..i { @is_loaded(j, bytes, start, size) }
+
+    proof load_row(bytes, at)
+    proof load_row(bytes, at + row_size(size))
     @geese_turn[i] = bytes.load_le64(at / 4) >> (2 * (at % 4))
     at += row_size(size)
     @fox_turn[i] = bytes.load_le64(at / 4) >> (2 * (at % 4))
@@ -153,20 +174,60 @@ inline fn Batch.unpack(edit self, bytes: [u8], start: Size, size: FlockSize) {
   }
 
   for i in 0..@count {
+    invariant every j in i..@count { @is_loaded(j, bytes, start, size) }
+    invariant every j in 0..i {
+      @taken[j] == rows.on(@flocks[j]) and @has_saved_rows(j, bytes, start, size)
+    }
+
     @taken[i] = rows.on(@flocks[i])
+    proof open_up(@geese_turn[i], @taken[i], bytes, start + 2 * row_size(size) * i)
+    proof open_up(@fox_turn[i], @taken[i], bytes, start + 2 * row_size(size) * i + row_size(size))
     @geese_turn[i] = with_gaps(@geese_turn[i] ^ rows.wins, @taken[i])
     @fox_turn[i] = with_gaps(@fox_turn[i] ^ rows.wins, @taken[i])
   }
 }
 
+spec fn Batch.has_saved_rows(self, i: Int, bytes: [u8], start: Int, size: FlockSize) -> Bool {
+  require 0 <= i < batch_size
+
+  at = start + 2 * row_size(size) * i
+  not rows.is_flock(@taken[i])
+    or (is_unpacked(@geese_turn[i], @taken[i], bytes, at)
+      and is_unpacked(@fox_turn[i], @taken[i], bytes, at + row_size(size)))
+}
+
+// On each free point, the row has the verdict that's saved at that point's address.
+spec fn is_unpacked(row: Row, taken: Row, bytes: [u8], start: Int) -> Bool {
+  every fox in 0..25 {
+    pair(row, fox)
+      == if pair(taken, fox) == 0 { slot(bytes, start + rows.place(taken, fox)) ^ 0b10 } else { 0 }
+  }
+}
+
 // A saved row has no room for the geese's points, so this opens a gap at each.
 inline fn with_gaps(saved: u64, taken: Row) -> Row {
+  claim if rows.is_flock(taken) {
+    every fox in 0..25 {
+      pair(result, fox)
+        == if pair(taken, fox) == 0 { pair(saved, rows.place(taken, fox)) } else { 0 }
+    }
+  }
+
   var row = saved, rest = taken
-  for _ in 0..max_geese {
+  for done in 0..max_geese {
+    invariant if rows.is_flock(taken) {
+      is_top_of(taken, rest)
+        and rest.count_ones() <= 2 * (max_geese - done)
+        and has_gaps_at(taken & ~rest, row, saved)
+    }
+
+    proof if rows.is_flock(taken) { open_one(saved, taken, row, rest) }
     from_goose = rest | (0 -% rest)
     row = (row & ~from_goose) | ((row <<% 2) & from_goose)
     rest &= from_goose <<% 2
   }
+
+  proof if rows.is_flock(taken) { trim_row(row, taken, rest) }
 
   // What's above the last point came from the next row.
   row & rows.everywhere & ~taken
@@ -210,16 +271,33 @@ inline fn Batch.apply_rules(edit self, first: Block, fox_rows: [Row], smaller_ro
 }
 
 inline fn Batch.check_verdicts(self) {
+  claim succeeds == every i in 0..@count { @agrees(i) }
+
   var wrong: Row = 0
-  for i in 0..@count { wrong |= @wrong_points(i, :geese) | @wrong_points(i, :fox) }
+  for i in 0..@count {
+    invariant (wrong == 0) == every j in 0..i { @agrees(j) }
+
+    wrong |= @wrong_points(i, :geese) | @wrong_points(i, :fox)
+  }
+
   if wrong == 0 { return }
   for i in 0..@count {
+    invariant every j in 0..i { @agrees(j) }
+
     for turn in Side.all {
       if @wrong_points(i, turn) == 0 { continue }
       fox = @wrong_points(i, turn).trailing_zeros() / 2
       fail Flaw.wrong_verdict(address.address_of(Position { geese: @flocks[i], fox, turn }))
     }
   }
+}
+
+// On every free point, the flock's saved verdicts are the ones that the rules gave.
+spec fn Batch.agrees(self, i: Int) -> Bool {
+  require 0 <= i < batch_size
+
+  free = ~@taken[i]
+  @geese_turn[i] & free == @geese_best[i] & free and @fox_turn[i] & free == @fox_best[i] & free
 }
 
 inline fn Batch.wrong_points(self, i: Int, turn: Side) -> Row {
