@@ -26,24 +26,29 @@ pub fn best_moves(table: Table, position: Position) -> List<Move> {
   claim terminates
 
   moves = rules.moves(position)
-  best = moves.map(move => worth(table, position, move)).max() else return []
-  prove every move in moves { worth(table, position, move) <= best }
-  prove any move in moves { worth(table, position, move) == best }
-  prove every move: Move {
-    if rules.is_legal(position, move) { worth(table, position, move) <= best }
+  var found = List<Move>(), best = -1
+  for done, move in moves {
+    invariant every each in moves[..done] { worth(table, position, each) <= best }
+    invariant every each: Move {
+      found.has(each) == (moves[..done].has(each) and worth(table, position, each) == best)
+    }
+
+    invariant if found.is_empty() { done == 0 and best == -1 }
+
+    value = worth(table, position, move)
+    if value > best {
+      best = value
+      found.clear()
+    }
+
+    if value == best { found.push(move) }
   }
 
-  prove every move: Move {
-    is_best(table, position, move) == (moves.has(move) and worth(table, position, move) == best)
+  // Any move that was left out is beaten by the first that was found.
+  prove if not found.is_empty() {
+    rules.is_legal(position, found[0]) and worth(table, position, found[0]) == best
   }
 
-  found = moves.filter(move => worth(table, position, move) == best)
-  prove found.size > 0
-  prove every move in moves {
-    if worth(table, position, move) == best { found.has(move) }
-  }
-
-  prove every move in found { moves.has(move) and worth(table, position, move) == best }
   found
 }
 
