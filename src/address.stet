@@ -39,13 +39,8 @@ pub fn position_at(address: Address) -> Position {
   claim terminates
 
   var size: FlockSize = max_geese
-  while address < section_starts[size] {
-    invariant address < section_starts[size + 1]
+  while address < section_starts[size] { size -= 1 }
 
-    size -= 1
-  }
-
-  proof split_address(size, address)
   offset = address - section_starts[size]
   row = offset / row_size(size)
   geese = flock_at(size, row / 2)
@@ -164,9 +159,6 @@ pub inline fn flocks_at<n>(size: FlockSize, ranks: [u32; n]) -> [Points; n] {
     choices = binomials[point]
     for i in 0..n {
       invariant every j in 0..i { is_on_course(size, ranks[j], point, geese[j], k[j], rest[j]) }
-      invariant every j in i..n {
-        is_on_course(size, ranks[j], point + 1, geese[j], k[j], rest[j])
-      }
 
       proof stay_on_course(size, ranks[i], point, geese[i], k[i], rest[i])
 

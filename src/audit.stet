@@ -174,7 +174,6 @@ inline fn Batch.unpack(edit self, bytes: [u8], start: Size, size: FlockSize) {
   }
 
   for i in 0..@count {
-    invariant every j in i..@count { @is_loaded(j, bytes, start, size) }
     invariant every j in 0..i {
       @taken[j] == rows.on(@flocks[j]) and @has_saved_rows(j, bytes, start, size)
     }

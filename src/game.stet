@@ -120,6 +120,8 @@ pub fn Game.play_oracle(edit self, table: Table, edit rng: random.Rng) -> Move? 
 
   @is_informed = proof_only(@is_informed and is_right(table))
   if @position.turn == @person { return none }
+
+  // It chooses one of the best moves, and those keep the verdict.
   proof if is_right(table) { oracle.best_moves_keep_the_verdict(table, @position) }
   move = try oracle.choose(table, @position, edit rng)
   @position = rules.after(@position, move)

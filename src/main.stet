@@ -85,6 +85,7 @@ fn play(take saved: SavedTable, position: Position, person: Side, seed: u64) {
   var (talk, text) = session.start(saved.table, position, person, seed)
   var input = io.stdin()
   while not talk.is_over {
+    // At each prompt, the oracle has gloated if the game is lost.
     invariant talk.is_up_to_date()
 
     io.write_stdout(text + talk.prompt())

@@ -135,7 +135,11 @@ pub proof fn best_moves_keep_the_verdict(table: Table, position: Position) {
   }
 
   if not rules.can_move(position) { return }
+
+  // Some move keeps the verdict.
   search.some_move_keeps(position)
+
+  // And no move does better than that.
   prove every move: Move {
     if rules.is_legal(position, move) {
       worth(table, position, move) == searched(rules.after(position, move)).worth_to(position.turn)

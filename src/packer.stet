@@ -44,10 +44,6 @@ pub inline fn Packer.add(
   row_bits = 2 * row_size(size)
   mask = (u64(1) << row_bits) - 1
   for i in 0..taken.size {
-    invariant every j in i..taken.size {
-      taken[j] == (old taken)[j] and geese_turn[j] == (old geese_turn)[j]
-    }
-
     invariant every j in 0..i {
       is_closed_up(geese_turn[j], (old geese_turn)[j], (old taken)[j], size)
         and is_closed_up(taken[j], fox_turn[j], (old taken)[j], size)
@@ -64,7 +60,6 @@ pub inline fn Packer.add(
   var bits = @bits, unfinished = u64(bytes[bits / 8])
   for i in 0..taken.size {
     invariant bits == @bits + 2 * row_bits * i and is_unfinished(bytes, bits, unfinished)
-    invariant every at in 0..@bits / 2 { slot(bytes, at) == slot(old @bytes, at) }
     invariant every j in 0..i {
       has_pairs(bytes, @bits / 2 + row_bits * j, row_size(size), geese_turn[j])
         and has_pairs(bytes, @bits / 2 + row_bits * j + row_size(size), row_size(size), taken[j])

@@ -92,6 +92,7 @@ fn SavedTable.read_excerpt(self, positions: [Position]) -> Table? {
 
   var excerpt = Excerpt.of(positions), buffer = [u8(0); page_size], done = 0
   while excerpt.next_byte(done) is some(wanted) {
+    // The verdicts that have been taken so far are the file's.
     invariant every contents: List<u8> {
       if io.holds(@file.name, contents) { is_read_from(:excerpt(excerpt), contents) }
     }

@@ -61,7 +61,6 @@ pub proof fn one_move_ahead_is_enough(table: Table, position: Position) {
   decreases countdown(position)
   claim table.says(position) == searched(position)
 
-  prove follows_rules(table, position)
   prove every move: Move {
     if is_legal(position, move) {
       table.says(after(position, move)) == searched(after(position, move))
@@ -69,8 +68,6 @@ pub proof fn one_move_ahead_is_enough(table: Table, position: Position) {
   } by {
     one_move_ahead_is_enough(table, after(position, move))
   }
-
-  unfold searched(position)
 }
 
 // No move improves the verdict for the side that makes it.

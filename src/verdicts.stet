@@ -84,8 +84,6 @@ simd fn has_no_gap(bytes: [u8]) -> Bool {
   prove is_marked(all) == are_all_marked(marks) by bits
   var rest = u8(0xff)
   for i in at..bytes.size {
-    invariant (is_marked(all) and rest | 0x55 == 0xff) == is_full_to(bytes, i)
-
     proof mark_byte(rest, bytes[i])
     rest &= bytes[i] | (bytes[i] <<% 1)
   }
@@ -232,7 +230,5 @@ pub proof fn word_has_slots(bytes: [u8], at: Int) {
   require 0 <= at, at + 8 <= bytes.size
   claim every n in 0..32 {
     slot(bytes, 4 * at + n) == (bytes.load_le64(at) >> (2 * n)) & 0b11
-  } by {
-    cases n
   }
 }

@@ -6,7 +6,7 @@ spec fn choose(n: Int, k: Int) -> Int {
 
 proof fn pascals_rule(n: Int, k: Int) {
   require 0 < n <= point_count, 0 <= k <= max_geese
-  claim choose(n, k) == choose(n - 1, k - 1) + choose(n - 1, k) by { cases k }
+  claim choose(n, k) == choose(n - 1, k - 1) + choose(n - 1, k)
   claim choose(n, 0) == 1 and choose(0, k) == Int(k == 0)
 }
 
@@ -47,10 +47,7 @@ proof fn add_top_goose(geese: Points, point: Point) {
   claim ranked(geese | only(point)) == ranked(geese) + choose(point, geese.count_ones() + 1)
 
   prove 31 - (geese | only(point)).leading_zeros() == point by bits
-  prove (geese | only(point)).count_ones() == geese.count_ones() + 1 by bits
   prove (geese | only(point)) & ~only(point) == geese by bits
-
-  unfold ranked(geese | only(point))
 }
 
 proof fn rank_is_in_range(geese: Flock, n: Int) {
@@ -75,12 +72,8 @@ proof fn ranking_undoes_unranking(n: Int, size: Int, rank: Int) {
   spec geese = unranked(n, size, rank)
   claim geese < u32(1) << n and geese.count_ones() == size and ranked(geese) == rank
 
-  if n == 0 {
-    pascals_rule(1, size)
-    return
-  }
+  if n == 0 { return }
 
-  pascals_rule(n, size)
   skipped = choose(n - 1, size)
   if skipped <= rank {
     ranking_undoes_unranking(n - 1, size - 1, rank - skipped)
@@ -105,7 +98,6 @@ proof fn stay_on_course(size: Int, rank: Int, point: Point, geese: Points, k: u3
   prove k & 7 == k
   unfold unranked(point + 1, k, rest)
   if skipped <= rest {
-    prove k > 0 and k -% 1 == k - 1 and rest -% skipped == rest - skipped
     regroup(geese, only(point), unranked(point, k - 1, rest - skipped))
   }
 }
@@ -139,22 +131,6 @@ proof fn push_on(index: Point, point: Point, done: Points, goose: Point) {
   claim is_pushed(index, point + Int(goose <= point), done | only(goose)) by bits
 }
 
-proof fn sections_are_counted(size: FlockSize) {
-  claim section_starts[size + 1]
-      == section_starts[size] + 2 * choose(point_count, size) * (25 - size) by {
-    cases size
-  }
-
-  claim 0 <= section_starts[size] and section_starts[size + 1] <= position_count by { cases size }
-}
-
-proof fn split_address(size: FlockSize, address: Int) {
-  require section_starts[size] <= address < section_starts[size + 1]
-  claim (address - section_starts[size]) / (25 - size) / 2 < choose(point_count, size) by {
-    cases size
-  }
-}
-
 proof fn index_is_in_row(geese: Flock, fox: Point) {
   require not has(geese, fox)
   claim 0 <= free_points_below(geese, fox) < 25 - geese.count_ones() by bits
@@ -172,8 +148,6 @@ proof fn number_is_in_range(position: Position) {
 
   rank_is_in_range(position.geese, point_count)
   index_is_in_row(position.geese, position.fox)
-  sections_are_counted(size)
-  unfold numbered(position)
 }
 
 proof fn number_is_its_own(a: Position, b: Position) {
@@ -183,12 +157,12 @@ proof fn number_is_its_own(a: Position, b: Position) {
   number_is_in_range(a)
   number_is_in_range(b)
   size = a.geese.count_ones()
-  prove b.geese.count_ones() == size by { cases size, b.geese.count_ones() }
+  prove b.geese.count_ones() == size
   index_is_in_row(a.geese, a.fox)
   index_is_in_row(b.geese, b.fox)
   unfold numbered(a)
   unfold numbered(b)
-  prove ranked(a.geese) == ranked(b.geese) and a.turn == b.turn by { cases size }
+  prove ranked(a.geese) == ranked(b.geese) and a.turn == b.turn
   rank_is_in_range(a.geese, point_count)
   rank_is_in_range(b.geese, point_count)
   if a.fox < b.fox { index_is_its_own(a.geese, a.fox, b.fox) }

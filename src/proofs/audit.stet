@@ -22,7 +22,6 @@ proof fn load_row(bytes: [u8], at: Int) {
 
   if at / 4 + 8 > bytes.size { return }
   word = bytes.load_le64(at / 4)
-  verdicts.word_has_slots(bytes, at / 4)
   shift_pairs(word, at % 4)
 }
 
@@ -62,7 +61,6 @@ proof fn open_one(saved: u64, taken: Row, row: u64, rest: Row) {
   claim is_top_of(taken, next) and next.count_ones() == max(rest.count_ones() - 2, 0)
   claim has_gaps_at(taken & ~next, moved, saved)
 
-  drop_lowest(taken, rest)
   prove every fox in 0..25 {
     if pair(taken & ~next, fox) == 0 {
       pair(moved, fox) == pair(saved, rows.place(taken & ~next, fox))
@@ -70,13 +68,6 @@ proof fn open_one(saved: u64, taken: Row, row: u64, rest: Row) {
   } by {
     move_one(taken, row, rest, fox)
   }
-}
-
-proof fn drop_lowest(taken: Row, rest: Row) {
-  require rows.is_flock(taken), is_top_of(taken, rest)
-
-  spec next = rest & ((rest | (0 -% rest)) <<% 2)
-  claim is_top_of(taken, next) and next.count_ones() == max(rest.count_ones() - 2, 0) by bits
 }
 
 // A point above the new gap gets what the one below it had.
@@ -93,14 +84,12 @@ proof fn move_one(taken: Row, row: u64, rest: Row, fox: Point) {
   }
 
   if rest == 0 {
-    prove from_goose == 0 and opened == taken and taken & ~rest == taken by bits
     prove (row & ~from_goose) | ((row <<% 2) & from_goose) == row by bits
     return
   }
 
   goose = rest.trailing_zeros() / 2
   prove goose < 25 and from_goose == ~u64(0) <<% (2 * goose) by bits
-  prove (taken & ~rest) >> (2 * goose) == 0 by bits
   prove opened == (taken & ~rest) | (u64(3) <<% (2 * goose)) by bits
   shift_from(row, goose, fox)
   count_past(taken & ~rest, goose, fox)
@@ -122,8 +111,6 @@ proof fn count_past(below: Row, goose: Point, fox: Point) {
   spec was = if fox < goose { fox } else { max(fox - 1, 0) }
   claim if pair(opened, fox) == 0 {
     fox != goose and pair(below, was) == 0 and rows.place(opened, fox) == rows.place(below, was)
-  } by {
-    cases goose
   }
 }
 

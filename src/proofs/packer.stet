@@ -28,7 +28,6 @@ proof fn close_up(row: Row, taken: Row, size: FlockSize) {
   claim is_closed_up(without_gaps(row ^ rows.wins, taken) & u64(mask), row, taken, size)
 
   closed = without_gaps(row ^ rows.wins, taken)
-  prove (closed & u64(mask)) >> (2 * (25 - size)) == 0 by bits
   prove every n in 0..25 {
     if n < 25 - size { pair(closed & u64(mask), n) == pair(closed, n) }
   } by bits
@@ -90,7 +89,5 @@ proof fn close_one(row: u64, rest: Row, at: Point) {
     pair(with_one_closed(row, rest), to) == pair(row, at)
       and pair(next, to) == 0
       and rows.place(next, to) == rows.place(rest, at)
-  } by {
-    cases at
   }
 }

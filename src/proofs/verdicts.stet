@@ -23,7 +23,4 @@ proof fn mark_word(marks: u64, bytes: [u8], at: Int) {
   spec word = bytes.load_le64(at)
   claim is_marked(marks & (word | (word <<% 1)))
     == (is_marked(marks) and every i in at..at + 8 { is_full(bytes[i]) })
-
-  prove is_marked(marks & (word | (word <<% 1)))
-    == (is_marked(marks) and every i in 0..8 { is_full(bytes[at + i]) }) by bits
 }
