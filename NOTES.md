@@ -3,7 +3,8 @@
 ## Open questions
 - SPEC.md leaves the game to the builder. This one can be drawn, so that neither side is lost before
   its first move. If the owner wants every game to have a winner, the count in `rules.outcome` and
-  its twins in the two solvers and the audit are what to change.
+  its twins in `rules.final_verdict`, the two solvers, the audit and the tests' model are what to
+  change.
 
 ## Rules that must always hold
 1. Every board has an address of its own, and that address gives the same board back.
