@@ -48,7 +48,7 @@ test "$code" -eq 1
 
 # A table may be saved to a device.
 "$PROGRAM" solve --table /dev/stdout | cat > printed
-head -c 2375650 printed | cmp - foxgeese.table
+cmp printed foxgeese.table
 
 # A game goes on unchanged if its table is solved again, or wiped, while it waits for a move.
 python3 - <<'END'
