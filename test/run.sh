@@ -46,9 +46,13 @@ code=0
 "$PROGRAM" judge 137211 --table long || code=$?
 test "$code" -eq 1
 
-# A table may be saved to a device.
-"$PROGRAM" solve --table /dev/stdout | cat > printed
-cmp printed foxgeese.table
+# A table may be saved to a stream. Whatever it's called, and even if it's all that the program can
+# print to, its reader gets the table and nothing else.
+for stream in /dev/stdout /dev/./stdout /dev/stderr /dev/fd/1 /dev/fd/2 /dev/fd/3; do
+  "$PROGRAM" solve --table "$stream" > redirected 2>&1 3>&1
+  cmp redirected foxgeese.table
+  "$PROGRAM" solve --table "$stream" 2>&1 3>&1 | cmp - foxgeese.table
+done
 
 # A game goes on unchanged if its table is solved again, or wiped, while it waits for a move.
 python3 - <<'END'
