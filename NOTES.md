@@ -24,6 +24,7 @@
 - A line that isn't a legal move costs no turn. `resign` and the end of input are the same as `quit`.
 - Any placing of one fox and up to six geese is a position, even if no game could reach it.
 - `solve` replaces whatever file is at the table's path.
-- `solve` can save to /dev/stdout, /dev/stderr or /dev/null, but other devices are denied.
+- `solve` can save to /dev/null, or to a stream such as /dev/stdout, /dev/stderr or /dev/fd/3. Other
+  devices are denied. A stream gets the table alone, and no summary is printed.
 - If the table's file is overwritten or can't be read during a game, the game goes on without a
   word, by a table that's solved again in memory.

@@ -75,7 +75,9 @@ fn run(command: Command, path: Path) {
 }
 
 fn solve(path: Path) {
-  save(path, add => solver.solve_in_pieces(add))
+  // A device may be where we print, and a summary there would spoil the table.
+  if save(path, add => solver.solve_in_pieces(add)) is :device { return }
+
   size = table_file.file_size.with_commas()
   Console.print("Solved {position_count.with_commas()} positions, and saved them in {size} bytes.")
 }
@@ -121,18 +123,23 @@ fn check(path: Path) {
   Console.print("  drawn          {tally.draws.with_commas().pad_start(9)}")
 }
 
+type Destination = file | device
+
 // Saves the packed verdicts that `fill` passes to its argument.
-fn save(path: Path, fill: fn(fn([u8]) fails io.Error) fails io.Error) {
+fn save(path: Path, fill: fn(fn([u8]) fails io.Error) fails io.Error) -> Destination {
   {
     io.save_with(path, add => table_file.write(add, fill)) catch io.Error { reason: :invalid, .. } {
       // A device, such as /dev/stdout, can only be saved to all at once.
       var bytes = List<u8>()
       table_file.write(piece => bytes.extend(piece), fill)
       io.save(path, bytes)
+      return :device
     }
   } catch e {
     fail Stop { exit_code: failed, message: "{e}" }
   }
+
+  :file
 }
 
 // Words the ways in which reading a table can fail.

@@ -119,7 +119,7 @@ test "no command believes a table that's damaged far from what it needs" with sc
 // This stands in for the solve command, so that each of the many runs needn't solve the game.
 fn save_blank_table() -> u8 {
   blank = List.filled(verdicts.packed_size, u8(0))
-  save("foxgeese.table", add => for piece in blank.chunks(16_384) { add(piece) }) catch stop {
+  _ = save("foxgeese.table", add => for piece in blank.chunks(16_384) { add(piece) }) catch stop {
     return stop.exit_code
   }
 
