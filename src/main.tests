@@ -1,4 +1,5 @@
 // These tests run the real main on a simulated machine.
+import crc
 import server/scenarios {
   CommandResult, check_all_or_nothing, read_file_bytes, run_command, write_file,
 }
@@ -113,6 +114,27 @@ test "no command believes a table that's damaged far from what it needs" with sc
       expect run_command(command)
         == refusal(1, "the table is damaged. Run `foxgeese solve` to make a new table.")
     }
+  })
+}
+
+// Changes the saved verdict at this address, and gives the file the checksum of its new bytes.
+fn forge(at: Address, code: u8) {
+  var bytes = read_file_bytes("foxgeese.table") else panic("the table was saved")
+  edit byte = bytes[table_file.packed_at + at / 4]
+  byte ^= (verdicts.code_in(byte, at) ^ code) << (2 * (at % 4))
+  bytes.store_le32(table_file.checksum_at, crc.crc32(0, bytes[..table_file.checksum_at]))
+  write_file("foxgeese.table", bytes)
+}
+
+const wrong_table =
+  refusal(1, "the table has wrong verdicts. Run `foxgeese solve` to make a new table.")
+
+test "a wrong verdict under a new checksum doesn't make the oracle gloat and lose" with scenarios {
+  with_table(() => {
+    // Here a4-a3 traps the fox, but the table is made to say that the fox wins.
+    from = "...../G..../..G../GG.../FGG..:geese"
+    forge(address.address_of(notation.parse_position(from)), 0b01)
+    expect run_command("play --from {from} --seed 1", input: "a4-a3\n") == wrong_table
   })
 }
 
