@@ -117,8 +117,10 @@ test "no command believes a table that's damaged far from what it needs" with sc
   })
 }
 
+type Code = u8 where 1 <= it <= 3
+
 // Changes the saved verdict at this address, and gives the file the checksum of its new bytes.
-fn forge(at: Address, code: u8) {
+fn forge(at: Address, code: Code) {
   var bytes = read_file_bytes("foxgeese.table") else panic("the table was saved")
   edit byte = bytes[table_file.packed_at + at / 4]
   byte ^= (verdicts.code_in(byte, at) ^ code) << (2 * (at % 4))
@@ -135,6 +137,25 @@ test "a wrong verdict under a new checksum doesn't make the oracle gloat and los
     from = "...../G..../..G../GG.../FGG..:geese"
     forge(address.address_of(notation.parse_position(from)), 0b01)
     expect run_command("play --from {from} --seed 1", input: "a4-a3\n") == wrong_table
+  })
+}
+
+test "no command believes a table with any wrong verdict under a new checksum" (
+  at: Address,
+  code: Code,
+) with scenarios {
+  set_time_limit(120s)
+  if solver.solve().code_at(at) == code { return }
+  with_table(() => {
+    forge(at, code)
+    for command in ["judge {at}", "judge 137211", "play --from {at}", "play --as fox"] {
+      expect run_command(command) == wrong_table
+    }
+
+    expect run_command("check") == refusal(
+      1,
+      "the verdict at address {at} is wrong. Run `foxgeese solve` to make a new table.",
+    )
   })
 }
 

@@ -28,6 +28,14 @@ code=0
 test "$code" -eq 1
 grep -qF 'the verdict at address 0 is wrong' refusal
 
+# A pipe is read by other code, which doesn't believe it either.
+for command in 'judge 0' play; do
+  code=0
+  cat forged | "$PROGRAM" $command --table /dev/stdin 2> refusal || code=$?
+  test "$code" -eq 1
+  grep -qF 'the table has wrong verdicts' refusal
+done
+
 printf 'c3-c2\n' | "$PROGRAM" play --from 137211 > game
 grep -qF 'Move 1, c3-c2, lost the game. c3-d2 would have drawn.' game
 grep -qF 'Game over: the fox wins.' game
