@@ -4,7 +4,11 @@
 - SPEC.md leaves the game to the builder. This one can be drawn, so that neither side is lost before
   its first move. If the owner wants every game to have a winner, the count in `rules.outcome` and
   its twins in `rules.final_verdict`, the two solvers, the audit and the tests' model are what to
-  change.
+  change, along with the signature and `right_checksum` in src/table_file.stet.
+- Must rules 3 and 6 hold against a player who forges the table, so that it has wrong verdicts and
+  still has the right table's CRC-32? Today only `check` finds that. A built-in SHA-256 would stop
+  it, but takes about 2 ms each time the table is opened, which would make `judge` and `play` three
+  times as slow.
 
 ## Rules that must always hold
 1. Every board has an address of its own, and that address gives the same board back.

@@ -109,7 +109,14 @@ fn report_on(path: Path, position: Position) {
 
 fn check(path: Path) {
   var audit = Audit.new()
-  reading(() => saved_table.scan(path, (piece, _) => audit.add(piece)))
+  reading(() => {
+    // If the file is intact but wrong, the audit has seen all of it, and says where.
+    saved_table.scan(
+      path,
+      (piece, _) => audit.add(piece),
+    ) catch table_file.Problem.wrong_verdicts {}
+  })
+
   tally = audit.finish() catch flaw {
     fail match flaw {
       :wrong_board(at) => panic("address {at} doesn't give its own board back")

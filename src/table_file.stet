@@ -7,6 +7,10 @@ import ./verdicts { Table, packed_size }
 // table would then give wrong verdicts.
 const signature = "FOXGEES1"
 
+// There's only one right table, and this is its checksum. A file's own checksum shows that it's as
+// it was saved, but not that what was saved is right.
+const right_checksum: u32 = 3_078_173_110
+
 pub const packed_at = signature.size
 pub const checksum_at = packed_at + packed_size
 pub const file_size = checksum_at + 4
@@ -15,6 +19,7 @@ pub table Problem | message: LogLine {
   not_a_table     | "it isn't a table from this version of the program"
   wrong_size      | "it's the wrong size for a table"
   damaged         | "the table is damaged"
+  wrong_verdicts  | "the table has wrong verdicts"
 }
 
 // Passes a whole file to `add`, with the packed verdicts that `fill` passes to its own argument.
@@ -43,8 +48,12 @@ pub spec fn is_intact(bytes: [u8]) -> Bool {
     and verdicts.are_sound(bytes[packed_at..checksum_at], 0)
 }
 
+pub spec fn is_believable(bytes: [u8]) -> Bool {
+  is_intact(bytes) and bytes.load_le32(checksum_at) == right_checksum
+}
+
 pub fn decode(bytes: [u8]) -> Table {
-  claim succeeds == is_intact(bytes)
+  claim succeeds == is_believable(bytes)
   claim if succeeds { result.knows_everything() }
   claim if succeeds {
     result is :whole(packed) and packed == bytes[packed_at..checksum_at]
@@ -55,7 +64,9 @@ pub fn decode(bytes: [u8]) -> Table {
   if not bytes.starts_with(signature) { fail Problem.not_a_table }
   if bytes.size != file_size { fail Problem.wrong_size }
   if bytes.load_le32(checksum_at) != crc.crc32(0, bytes[..checksum_at]) { fail Problem.damaged }
-  Table.from_packed(bytes[packed_at..checksum_at]) else fail Problem.damaged
+  table = Table.from_packed(bytes[packed_at..checksum_at]) else fail Problem.damaged
+  if bytes.load_le32(checksum_at) != right_checksum { fail Problem.wrong_verdicts }
+  table
 }
 
 // Checks a file as `decode` does, but as its pieces are read, in order.
@@ -103,10 +114,12 @@ pub fn Checker.add(edit self, piece: [u8], visit: fn([u8], Size)) {
 }
 
 pub fn Checker.finish(self) {
-  claim succeeds == is_intact(@seen)
+  claim succeeds == is_believable(@seen)
+  claim if fails Problem.wrong_verdicts { is_intact(@seen) }
   claim never panics
 
   if @head != signature.bytes { fail Problem.not_a_table }
   if @at != file_size { fail Problem.wrong_size }
   if @tail.load_le32(0) != @checksum or not @is_complete { fail Problem.damaged }
+  if @checksum != right_checksum { fail Problem.wrong_verdicts }
 }

@@ -38,7 +38,8 @@ test "a saved table reads back, and takes two bits a position" {
   expect decode(bytes) == solver.solve()
 }
 
-// If this fails, tables that people have saved are out of date, so raise the signature's version.
+// If this fails, tables that people have saved are out of date, so raise the signature's version,
+// and change `right_checksum`.
 test "the file is the same as the ones already saved" {
   expect encode(solver.packed_verdicts()).load_le32(checksum_at) == 3_078_173_110
 }
