@@ -59,3 +59,12 @@ test "it draws against itself from the opening" {
     expect rules.outcome(position) == :draw
   }
 }
+
+test "it leaves 10 mistakes among 11 replies, rather than 9 among 10" {
+  table = solver.solve()
+  position = parse_position("...../.G.G./G..../..GG./F....:fox")
+  var rng = random.new(5)
+  for _ in 0..20 {
+    expect choose(table, position, edit rng).map(move => move_text(move)) == "a1-b1"
+  }
+}
