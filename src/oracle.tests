@@ -1,6 +1,7 @@
+import ./address
 import ./board
 import ./model { Model, random_position }
-import ./notation { move_text, parse_position }
+import ./notation { move_text, parse_position, position_text }
 import ./solver
 
 // Tries every move of the oracle's opponent, by the model's rules, to the end of the game.
@@ -67,4 +68,42 @@ test "it leaves 10 mistakes among 11 replies, rather than 9 among 10" {
   for _ in 0..20 {
     expect choose(table, position, edit rng).map(move => move_text(move)) == "a1-b1"
   }
+}
+
+// Says whether NOTES.md has the oracle prefer moving to `a` over moving to `b`.
+fn is_preferred(table: Table, a: Model, b: Model) -> Bool {
+  side = a.turn.opponent
+  (a_worth, b_worth) =
+    (table.verdict(a.position()).worth_to(side), table.verdict(b.position()).worth_to(side))
+  if a_worth != b_worth { return a_worth > b_worth }
+
+  (a_replies, b_replies) = (a.successors().size, b.successors().size)
+  if a_worth > 0 {
+    return (a_replies > 0, a.geese.size, a_replies) < (b_replies > 0, b.geese.size, b_replies)
+  }
+
+  mistakes(table, a) * max(b_replies, 1) > mistakes(table, b) * max(a_replies, 1)
+}
+
+fn mistakes(table: Table, model: Model) -> Int {
+  verdict = table.verdict(model.position())
+  model.successors().count(reply => table.verdict(reply.position()) != verdict)
+}
+
+test "no move is preferred to the one that it chooses" {
+  set_time_limit(120s)
+  table = solver.solve()
+  var rng = random.new(6), badly_played = List<Text>()
+
+  // The stride is a prime, so it comes to each of a row's places.
+  for at in 0..address.position_count by 29 {
+    position = address.position_at(at)
+    move = choose(table, position, edit rng) else continue
+    chosen = Model.of(rules.after(position, move))
+    if Model.of(position).successors().any(other => is_preferred(table, other, chosen)) {
+      badly_played.push(position_text(position))
+    }
+  }
+
+  expect badly_played == []
 }
