@@ -99,7 +99,7 @@ pub fn choose(table: Table, position: Position, edit rng: random.Rng) -> Move? {
 
 // Ranks moves that have the same verdict. Two bits can't say how far off a win is, but any winning
 // move will get there, since every game ends.
-fn appeal(table: Table, position: Position, move: Move) -> Int {
+fn appeal(table: Table, position: Position, move: Move) -> i128 {
   require rules.is_legal(position, move)
   proved require can_choose(table, position)
   claim terminates
@@ -113,8 +113,13 @@ fn appeal(table: Table, position: Position, move: Move) -> Int {
     return if replies == 0 { 200 } else { 100 * Int(move.is_jump()) - replies }
   }
 
-  // Otherwise it sets traps, by leaving the largest share of replies that are mistakes.
-  if replies == 0 { -1 } else { 100 * (replies - best_moves(table, next).size) / replies }
+  // Otherwise it sets traps, by leaving the largest share of replies that are mistakes. There
+  // are at most 18 replies, so in thousandths no two shares round to the same number.
+  if replies == 0 {
+    -1
+  } else {
+    1000 * i128(replies - best_moves(table, next).size) / replies
+  }
 }
 
 pub spec fn is_best(table: Table, position: Position, move: Move) -> Bool {
