@@ -103,11 +103,20 @@ fn play(take saved: SavedTable, position: Position, person: Side, seed: u64) {
 }
 
 fn report_on(path: Path, position: Position) {
+  // The verdicts come from this file, which has passed its test.
+  claim before judge.report(table, judged) {
+    judged == position
+      and any saved_table.look_up(from, _) returned found { from == path and found == table }
+  }
+
   table = reading(() => saved_table.look_up(path, judge.needs(position)))
   show(judge.report(table, position))
 }
 
 fn check(path: Path) {
+  // Nothing is called right unless the audit has passed it.
+  claim before Console.print(_) { Audit.finish returned _ }
+
   var audit = Audit.new()
   reading(() => {
     // If the file is intact but wrong, the audit has seen all of it, and says where.

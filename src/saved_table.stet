@@ -77,6 +77,16 @@ pub fn SavedTable.open(path: Path) -> SavedTable {
 pub fn SavedTable.fetch(edit self, positions: [Position]) {
   claim @table.knows_all(positions)
 
+  // Any new verdicts are the file's or the solver's.
+  claim never uses files except [files.read]
+  claim every contents: List<u8> {
+    if io.holds(@file.name, contents) {
+      @table == old @table
+        or is_read_from(@table, contents)
+        or any solver.solve() returned solved { @table == solved }
+    }
+  }
+
   if @table is :whole(_) or positions.is_empty() { return }
   @table = @read_excerpt(positions) else solver.solve()
 }

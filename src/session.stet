@@ -98,6 +98,11 @@ pub spec fn can_respond(table: Table, position: Position, person: Side) -> Bool 
   table.knows(position) and (position.turn == person or oracle.can_choose(table, position))
 }
 
+pub spec fn is_farewell(line: [u8]) -> Bool {
+  word = line.trim().lower_ascii().utf8_lossy()
+  word == "quit" or word == "resign"
+}
+
 pub fn Session.answer(edit self, table: Table, line: [u8]) -> Text {
   require not @is_over
   proved require @is_up_to_date(), @can_answer(table, line)
@@ -107,9 +112,9 @@ pub fn Session.answer(edit self, table: Table, line: [u8]) -> Text {
   claim before Game.play_person(_, _, move) { notation.parse_move(line) == move }
   claim Game.play_person.calls.size <= 1
   claim if notation.parse_move(line) is some(move) and rules.is_legal(old @game.position, move) {
-    @game.moves_made == old @game.moves_made + 1
+    @game.moves_made == old @game.moves_made + 1 and @is_over == not rules.can_move(@game.position)
   } else {
-    @game == old @game
+    @game == old @game and @is_over == is_farewell(line)
   }
 
   // If it gloats now, this line is the move that lost, and that's the last slip.
@@ -164,6 +169,12 @@ fn Session.respond(edit self, table: Table) -> Text {
     any taunts.gloat(_, _) returned words { result.starts_with(spoken(words) + (old self).blame()) }
   }
 
+  // The other taunts only follow a gloat, and all are in the oracle's own voice.
+  claim if taunts.needle called { old @has_gloated }
+  claim if @is_informed and taunts.last_word called { @has_gloated and @is_over }
+  claim before taunts.gloat(voice, _) { voice != old @game.person }
+  claim before taunts.needle(voice, _) { voice != old @game.person }
+  claim before taunts.last_word(voice) { voice != old @game.person }
   claim never panics
 
   side = @game.person.opponent

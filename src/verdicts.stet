@@ -202,7 +202,12 @@ pub fn Excerpt.code_at(self, at: Address) -> u8 {
   if @addresses.get(i) == at { @codes[i] } else { 0 }
 }
 
-pub fn code_in(byte: u8, at: Address) -> u8 { (byte >> (2 * (at % 4))) & 0b11 }
+pub fn code_in(byte: u8, at: Address) -> u8 {
+  // It reads the bits that the packer and the audit have for that address.
+  claim result == slot([byte], at % 4)
+
+  (byte >> (2 * (at % 4))) & 0b11
+}
 
 // Each of the byte's four addresses has a verdict.
 pub spec fn is_full(byte: u8) -> Bool {
