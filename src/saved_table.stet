@@ -35,7 +35,7 @@ pub fn look_up(path: Path, positions: [Position]) -> Table {
 
   var excerpt = Excerpt.of(positions)
   scan(path, (piece, at) => excerpt.take_from(piece, at))
-  Table.from_excerpt(excerpt) else fail table_file.Problem.damaged
+  Table.from_excerpt(excerpt) else panic("a file that passes its test has every verdict")
 }
 
 // During a game, the file is read again a page at a time.

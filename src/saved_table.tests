@@ -28,6 +28,19 @@ test "verdicts are fetched from both ends of every page" {
   }
 }
 
+test "verdicts are looked up at both ends of every piece" {
+  save_table()
+  whole = solver.solve()
+  var addresses: List<Int> = [0, position_count - 1]
+  for piece_start in buffer_size..file_size by buffer_size {
+    at = 4 * (piece_start - table_file.packed_at)
+    addresses.extend([at - 1, at])
+  }
+
+  table = look_up("table", addresses.map(at => position_at(at)))
+  for at in addresses { expect table.verdict_at(at) == whole.verdict_at(at) }
+}
+
 test "a game with fetched verdicts is the same as one with the whole table" (seed: u32) {
   set_time_limit(120s)
   save_table()
