@@ -61,6 +61,8 @@ pub fn start(table: Table, position: Position, person: Side, seed: u64) -> (Sess
   claim result.0.is_up_to_date() and result.0.is_informed == is_right(table)
   claim result.0.game.person == person and result.0.game.start == position
   claim if is_right(table) { result.0.has_gloated == is_lost_for(position, person) }
+  claim taunts.gloat.calls.size == Int(result.0.has_gloated) and taunts.needle never called
+  claim if is_right(table) and taunts.last_word called { result.0.has_gloated }
   claim never panics
 
   var session = Session {
@@ -124,6 +126,10 @@ pub fn Session.answer(edit self, table: Table, line: [u8]) -> Text {
       and (slip.number, slip.position) == (old @game.moves_made + 1, old @game.position)
   }
 
+  // No reply, not even to a line that isn't a move, has a taunt out of turn.
+  claim taunts.gloat.calls.size == Int(@has_gloated and not old @has_gloated)
+  claim if taunts.needle called { old @has_gloated }
+  claim if @is_informed and taunts.last_word called { @has_gloated and @is_over }
   claim never panics
 
   @is_informed = proof_only(@is_informed and is_right(table))
