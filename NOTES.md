@@ -1,14 +1,9 @@
 # Notes
 
 ## Open questions
-- SPEC.md leaves the game to the builder. This one can be drawn, so that neither side is lost before
-  its first move. If the owner wants every game to have a winner, the count in `rules.outcome` and
-  its twins in `rules.final_verdict`, the two solvers, the audit and the tests' model are what to
-  change, along with the signature and `right_checksum` in src/table_file.stet.
-- Must rules 3 and 6 hold against a player who forges the table, so that it has wrong verdicts and
-  still has the right table's CRC-32? Today only `check` finds that. A built-in SHA-256 would stop
-  it, but takes about 2 ms each time the table is opened, which would make `judge` and `play` three
-  times as slow.
+- A review can end where the loser is to move, and each of its moves ends the game. The winner then
+  needs no move, so the line reads "The geese win in 0: b2-b1". Should that be "at once"? The ticket
+  gives those words only for a mistake that ended the game.
 
 ## Rules that must always hold
 1. Every board has an address of its own, and that address gives the same board back.
@@ -17,6 +12,14 @@
 4. It gloats as soon as my defeat is forced, and the move that it blames is the one that lost.
 5. Only legal moves are played, by either of us, and every game ends.
 6. A damaged or half-written table is never believed.
+7. "In N" is exact: the line is legal and ends in that win, no defence lasts longer, and no faster
+   win can be forced.
+8. In a review, at most one move "lost the game", and its mover is lost in every position after it.
+9. Reviewing a game that `play` recorded finds just the mistakes that `play` told me of, with the
+   same numbers, and none by the oracle.
+
+The owner allows one exception: a table that's forged on purpose to keep the right checksum need
+only be found by `check`.
 
 ## Other rules that a player would notice
 - Among winning moves, the oracle prefers to end the game, then to eat, and then to leave the fewest
@@ -32,3 +35,10 @@
   devices are denied. A stream gets the table alone, and no summary is printed.
 - If the table's file is overwritten or can't be read during a game, the game goes on without a
   word, by a table that's solved again in memory.
+- A record may be empty, may begin with a byte-order mark, and may have any bytes in its comments.
+  It can't start from an address. A CR without an LF doesn't end a word or a line.
+- `review` stops reading at the first bad word. One of over 100 bytes is just called too long.
+- `play --record` creates its file only once the position and the table have been accepted. If the
+  file is created but the starting position can't be written, that counts as a later write.
+- After a write fails, the record is cut back to what it held before that write, if the disk allows,
+  so that it can still be reviewed.
