@@ -2,20 +2,10 @@
 import random
 import ./board { Position, Side }
 import ./oracle
-import ./rules { Move, Verdict }
+import ./rules { Move }
 import ./search { is_lost_for, is_right, keeps_verdict, searched }
+import ./slips { Slip }
 import ./verdicts { Table }
-
-// A move that made the person's verdict worse. `number` counts their own moves from 1, and `better`
-// has the moves that would have kept the verdict.
-pub data Slip {
-  number: Int,
-  position: Position,
-  move: Move,
-  before: Verdict,
-  after: Verdict,
-  better: List<Move>,
-}
 
 pub type Game {
   pub readonly position: Position,
@@ -28,7 +18,7 @@ pub type Game {
 }
   // Each slip tells the truth, and the verdict hasn't changed since the last one.
   claim if @is_informed {
-    every slip in @slips { is_true(slip, @person) }
+    every slip in @slips { slip.is_true() and slip.position.turn == @person }
   }
   claim if @is_informed {
     searched(@position) == if @slips.last() is some(slip) { slip.after } else { searched(@start) }
@@ -43,16 +33,6 @@ pub type Game {
   }
 
   claim every method { @person == old @person and @start == old @start }
-
-// The person's move did make their verdict worse, and `better` has just the moves that wouldn't.
-pub spec fn is_true(slip: Slip, person: Side) -> Bool {
-  slip.position.turn == person
-    and rules.is_legal(slip.position, slip.move)
-    and slip.before == searched(slip.position)
-    and slip.after == searched(rules.after(slip.position, slip.move))
-    and slip.after.worth_to(person) < slip.before.worth_to(person)
-    and every move: Move { slip.better.has(move) == keeps_verdict(slip.position, move) }
-}
 
 pub fn Game.new(position: Position, person: Side) -> Game {
   claim result.position == position and result.start == position and result.person == person
@@ -87,18 +67,11 @@ pub fn Game.play_person(edit self, table: Table, move: Move) {
 
   claim never panics
 
-  proof search.no_move_improves(@position, move)
-  proof if is_right(table) { oracle.best_moves_keep_the_verdict(table, @position) }
   @is_informed = proof_only(@is_informed and is_right(table))
 
-  position = @position
-  @position = rules.after(position, move)
   @moves_made += 1
-  (before, after) = (table.verdict(position), table.verdict(@position))
-  if after.worth_to(@person) < before.worth_to(@person) {
-    better = oracle.best_moves(table, position)
-    @slips.push(Slip { number: @moves_made, position, move, before, after, better })
-  }
+  if Slip.of(table, @position, move, @moves_made) is some(slip) { @slips.push(slip) }
+  @position = rules.after(@position, move)
 }
 
 // Returns none if it isn't the oracle's turn, or the game is over.

@@ -1,5 +1,6 @@
 import ./model { Model, random_position }
 import ./notation { move_text, parse_position }
+import ./rules { Verdict }
 import ./solver
 
 test "a slip is recorded with the moves that would have done better" {

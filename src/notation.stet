@@ -76,6 +76,12 @@ pub fn move_text(move: Move) -> Text {
   "{point_text(move.from)}{if move.is_jump() { "x" } else { "-" }}{point_text(move.to)}"
 }
 
+pub fn one_of(moves: [Move]) -> Text {
+  names = moves.map(move => move_text(move))
+  if names.size < 2 { return names.join("") }
+  "{names[..names.size - 1].join(", ")} or {names[names.size - 1]}"
+}
+
 pub table verdict_text(verdict: Verdict) -> Str {
   :fox_wins  => "the fox wins"
   :geese_win => "the geese win"

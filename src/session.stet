@@ -2,8 +2,8 @@
 // show them.
 import random
 import ./board { Position, Side }
-import ./game { Game, Slip }
-import ./notation { move_text, position_text }
+import ./game { Game }
+import ./notation { move_text, one_of }
 import ./oracle
 import ./rules { Move, Verdict }
 import ./search { is_lost_for, is_right }
@@ -217,7 +217,7 @@ fn Session.blame(self) -> Text {
   // It blames the move that led from a game that wasn't lost to one that was, if there was one.
   claim if @is_informed {
     if @game.slips.last() is some(slip) {
-      result == slip_text(slip, @game.person)
+      result == slip.description()
         and not is_lost_for(slip.position, @game.person)
         and is_lost_for(rules.after(slip.position, slip.move), @game.person)
     } else {
@@ -226,7 +226,7 @@ fn Session.blame(self) -> Text {
   }
 
   slip = @game.slips.last() else return "You were lost before you made a move."
-  slip_text(slip, @game.person)
+  slip.description()
 }
 
 // Lists the person's slips, each with the options that replay the game from just before it.
@@ -236,21 +236,12 @@ fn Session.review(self) -> Text {
   }
 
   var text = ""
-  for slip in @game.slips {
-    text.add("\n{slip_text(slip, @game.person)}\n")
-    text.add("To try again: play --as {@game.person.name} --from {position_text(slip.position)}\n")
-  }
+  for slip in @game.slips { text.add("\n{slip.description()}\n{slip.how_to_retry()}\n") }
 
   text
 }
 
 fn Session.legal_moves(self) -> Text { "You can play {one_of(rules.moves(@game.position))}." }
-
-fn slip_text(slip: Slip, person: Side) -> Text {
-  harm = if slip.after is :draw { "threw away the win" } else { "lost the game" }
-  missed = if slip.before == rules.win_for(person) { "won" } else { "drawn" }
-  "Move {slip.number}, {move_text(slip.move)}, {harm}. {one_of(slip.better)} would have {missed}."
-}
 
 // Says why a finished game is over.
 fn ending(position: Position) -> Text {
@@ -261,12 +252,6 @@ fn ending(position: Position) -> Text {
   } else {
     "{geese} geese have gone as far as they can."
   }
-}
-
-fn one_of(moves: [Move]) -> Text {
-  names = moves.map(move => move_text(move))
-  if names.size < 2 { return names.join("") }
-  "{names[..names.size - 1].join(", ")} or {names[names.size - 1]}"
 }
 
 fn spoken(words: Str) -> Text { "Oracle: \"{words}\"\n" }
