@@ -72,6 +72,18 @@ pub fn Model.search(self) -> Verdict {
   if results.has(win) { win } else if results.has(:draw) { :draw } else { loss }
 }
 
+// Says whether this side can force a win with at most this many moves of its own.
+pub fn Model.wins_within(self, winner: Side, moves: Int) -> Bool {
+  if moves < 0 { return false }
+  nexts = @successors()
+  if nexts.is_empty() { return @search() == if winner is :fox { :fox_wins } else { :geese_win } }
+  if @turn == winner {
+    nexts.any(next => next.wins_within(winner, moves - 1))
+  } else {
+    nexts.all(next => next.wins_within(winner, moves))
+  }
+}
+
 // Scatters the pieces, and keeps those whose geese have at most `steps` rows to go between them.
 pub fn random_position(edit rng: random.Rng, geese: Int, steps: Int = 24) -> Position {
   var points = List.filled_by(25, n => (n / 5, n % 5))

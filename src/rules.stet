@@ -13,6 +13,14 @@ pub fn win_for(side: Side) -> Verdict {
   if side is :fox { :fox_wins } else { :geese_win }
 }
 
+pub fn Verdict.winner(self) -> Side? {
+  match self {
+    :fox_wins => :fox
+    :geese_win => :geese
+    :draw => none
+  }
+}
+
 // Returns 1 for a win, 0 for a draw and -1 for a loss.
 pub fn Verdict.worth_to(self, side: Side) -> Int {
   claim result == match (self, side) {
