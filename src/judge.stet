@@ -26,8 +26,7 @@ pub fn report(table: Table, position: Position) -> Text {
   var text = notation.drawing(position)
   text.add("\nposition  {position_text(position)}\n")
   text.add("address   {address.address_of(position)}\n")
-  timing = if rules.outcome(position) is none { "with best play" } else { "and the game is over" }
-  text.add("verdict   {verdict_text(table.verdict(position))}, {timing}\n")
+  text.add("verdict   {notation.standing(position, table.verdict(position))}\n")
 
   judged = rules.moves(position).map(move => (move, table.verdict(rules.after(position, move))))
   if not judged.is_empty() { text.add("\nMoves for the {position.turn.name}:\n") }

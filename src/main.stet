@@ -5,8 +5,11 @@ import system
 import ./address { Address, position_count }
 import ./audit { Audit }
 import ./board { Position, Side }
+import ./history { History }
 import ./judge
 import ./notation
+import ./record
+import ./review
 import ./saved_table { SavedTable }
 import ./session
 import ./solver
@@ -19,10 +22,11 @@ data Options {
 }
 
 type Command =
-  | solve                  // solve every position, and save the table
-  | judge(position: Text)  // give the verdicts for a position, or an address, and its moves
-  | play(Play)             // play against the oracle
-  | check                  // test every saved verdict against the rules
+  | solve                         // solve every position, and save the table
+  | judge(position: Text)         // give the verdicts for a position, or an address, and its moves
+  | play(Play)                    // play against the oracle
+  | review(file: cli.FileOrDash)  // show the mistakes in a recorded game, and the winning lines
+  | check                         // test every saved verdict against the rules
 
 data Play {
   side: Side = :geese,  // the side that you play
@@ -71,6 +75,7 @@ fn run(command: Command, path: Path) {
       }
     }
     :judge(text) => report_on(path, read_position(text))
+    :review(file) => review_game(path, read_record(file))
   }
 }
 
@@ -111,6 +116,11 @@ fn report_on(path: Path, position: Position) {
 
   table = reading(() => saved_table.look_up(path, judge.needs(position)))
   show(judge.report(table, position))
+}
+
+fn review_game(path: Path, history: History) {
+  table = reading(() => saved_table.read_whole(path))
+  show(review.report(table, history))
 }
 
 fn check(path: Path) {
@@ -186,6 +196,19 @@ fn read_position(text: Str) -> Position {
   }
 
   fail Stop { exit_code: bad_usage, message: "an address is from 0 to {position_count - 1}" }
+}
+
+fn read_record(file: cli.FileOrDash) -> History {
+  {
+    var parser = record.Parser.new()
+    for piece in io.reader_or_stdin(file.path()) { parser.add(piece) }
+    parser.finish()
+  } catch failure {
+    fail match failure {
+      io.Error(e) => Stop { exit_code: failed, message: "{e}" }
+      record.BadWord(bad) => Stop { exit_code: bad_usage, message: "line {bad.line}: {bad.reason}" }
+    }
+  }
 }
 
 // Prints lines that already end with a newline.

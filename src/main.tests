@@ -76,6 +76,93 @@ test "the oracle opens against the fox, and the end of input leaves the game" wi
   })
 }
 
+fn printed(lines: Str) -> CommandResult { CommandResult { stdout: "{lines}\n" } }
+
+test "a review gives both sides' mistakes, and only the last can have lost" with scenarios {
+  set_time_limit(120s)
+  with_table(() => {
+    write_file(
+      "game.txt",
+      "# From the opening\nc4-c3 c1-c2\nb5-b4 c2xc4  # the first goose goes\nb4-a3 c4-b4\n"
+        + "D5-D4\tb4c3\r\na3-a2 c3-d2\n\nd4-e3 d2-e2\ne5-d4 e2-e4\na2-a1 e4xc4",
+    )
+    expect run_command("review game.txt") == printed("""
+      Start: GGGGG/..G../...../...../..F..:geese, a draw, with best play.
+      Geese: Move 4, d5-d4, could have lost the game. a3-a2, a3-b2, a5-a4 or c5-d4 would have drawn.
+        The fox wins in 11: b4-b5 a3-a2 b5xd5 d4-e3 d5-d4 e3-e2 d4-c3 a5-a4 c3-d2 e2-e1 d2-c3 a4-a3 c3-d3 a2-a1 d3-e3 a3-b2 e3-d3 b2-b1 d3-e3 e5-d4 e3xc5
+        To try again: play --as geese --from G.GGG/.F.../G..../...../.....:geese
+      Fox: Move 4, b4-c3, threw away the win. b4-b5 would have won.
+        Missed a win in 11: b4-b5 a3-a2 b5xd5 d4-e3 d5-d4 e3-e2 d4-c3 a5-a4 c3-d2 e2-e1 d2-c3 a4-a3 c3-d3 a2-a1 d3-e3 a3-b2 e3-d3 b2-b1 d3-e3 e5-d4 e3xc5
+        To try again: play --as fox --from G.G.G/.F.G./G..../...../.....:fox
+      Geese: Move 7, e5-d4, lost the game. e5-e4 would have drawn.
+        The fox wins in 9: e2xe4 d4-c3 e4-e3 a2-a1 e3-d2 c3-b2 d2-c1 b2-b1 c1-b2 a5-b4 b2-c2 b4-a3 c2-b2 a3-a2 b2-c3 c5-b4 c3xa5
+        To try again: play --as geese --from G.G.G/...../....G/G...F/.....:geese
+      End: G.G../..F../...../...../G....:geese, the fox wins, and the game is over.
+      """)
+  })
+}
+
+test "a review starts from a position, and shows a win that's turned into a loss" with scenarios {
+  with_table(() => {
+    write_file(
+      "ending.txt",
+      "...../...../F.G../G.GG./G....:fox a3-b3 c2-c1 b3-b2 d2-e1 b2-b1 c3-c2 b1-b2\n",
+    )
+    expect run_command("review ending.txt") == printed("""
+      Start: ...../...../F.G../G.GG./G....:fox, a draw, with best play.
+      Fox: Move 2, b3-b2, could have lost the game. b3xd3 would have drawn.
+        The geese win in 2: c3-c2 b2-b1 d2-d1 b1-b2
+        To try again: play --as fox --from ...../...../.FG../G..G./G.G..:fox
+      Geese: Move 2, d2-e1, threw away the win. c3-c2 would have won.
+        Missed a win in 2: c3-c2 b2-b1 d2-d1 b1-b2
+        To try again: play --as geese --from ...../...../..G../GF.G./G.G..:geese
+      Geese: Move 3, c3-c2, could have lost the game. c3-b2 would have drawn.
+        The fox wins in 2: b1xd1 c2-c1 d1xb1
+        To try again: play --as geese --from ...../...../..G../G..../GFG.G:geese
+      Fox: Move 4, b1-b2, lost the game. b1xd1 would have won.
+        Missed a win in 2: b1xd1 c2-c1 d1xb1
+        The geese win at once.
+        To try again: play --as fox --from ...../...../...../G.G../GFG.G:fox
+      End: ...../...../...../GFG../G.G.G:geese, the geese win, and the game is over.
+      """)
+  })
+}
+
+test "the review of an unfinished game ends with its winning line, if it has one" with scenarios {
+  with_table(() => {
+    expect run_command("review -", input: "F.G.G/.G.../....G/..GG./.....:geese\n") == printed("""
+      Start: F.G.G/.G.../....G/..GG./.....:geese, the geese win, with best play.
+      No mistakes.
+      End: F.G.G/.G.../....G/..GG./.....:geese, the geese win, with best play.
+        The geese win in 13: b4-a3 a5-a4 a3-a2 a4-a3 a2-a1 a3-a2 c2-c1 a2-b2 d2-d1 b2-b1 e3-d2 b1-b2 d2-e1 b2-b1 c5-b4 b1-b2 b4-a3 b2-b1 a3-a2 b1-b2 e5-d4 b2-b1 d4-c3 b1-b2 c3-c2 b2-b1
+      """)
+    expect run_command("review -", input: "") == printed("""
+      Start: GGGGG/..G../...../...../..F..:geese, a draw, with best play.
+      No mistakes.
+      End: GGGGG/..G../...../...../..F..:geese, a draw, with best play.
+      """)
+    expect run_command("review -", input: "F..../...../...../...../GGGGG:fox").stdout
+      .ends_with("with best play.\n  The geese win in 0: a5-a4\n")
+    expect run_command("review -", input: "F..../...../...../...../GGGGG:geese") == printed("""
+      Start: F..../...../...../...../GGGGG:geese, the geese win, and the game is over.
+      No mistakes.
+      End: F..../...../...../...../GGGGG:geese, the geese win, and the game is over.
+      """)
+  })
+}
+
+test "a record that's bad or unreadable is reported before a missing table" with scenarios {
+  with_tool(() => {
+    write_file("bad.txt", "# A goose goes sideways\nc4-c3 c1-c2\nc3-d3 c2-c3\nnonsense\n")
+    expect run_command("review bad.txt") == refusal(
+      2,
+      "line 3: c3-d3 isn't legal. The geese can play c3-b2, c3-d2, a5-a4, a5-b4, b5-b4, "
+        + "c5-b4, c5-c4, c5-d4, d5-d4, e5-d4 or e5-e4.",
+    )
+    expect run_command("review lost.txt") == refusal(1, "\"lost.txt\": no such file or folder")
+  })
+}
+
 test "a bad position or address is refused" with scenarios {
   with_tool(() => {
     for number in ["9502550", "-1", "99999999999999999999"] {
@@ -95,6 +182,9 @@ test "a table that's missing or cut short is refused" with scenarios {
     write_file("short", "FOXGEES1")
     expect run_command("judge 0 --table short")
       == refusal(1, "it's the wrong size for a table. {advice}")
+    for options in ["", "--table short", "--table ."] {
+      expect run_command("review - {options}") == run_command("judge 0 {options}")
+    }
   })
 }
 
@@ -110,7 +200,7 @@ test "no command believes a table that's damaged far from what it needs" with sc
     var bytes = read_file_bytes("foxgeese.table") else panic("the table was saved")
     bytes[1_000_000] ^= 1
     write_file("foxgeese.table", bytes)
-    for command in ["judge 0", "check", "play --from 137211"] {
+    for command in ["judge 0", "check", "play --from 137211", "review -"] {
       expect run_command(command)
         == refusal(1, "the table is damaged. Run `foxgeese solve` to make a new table.")
     }
@@ -148,7 +238,7 @@ test "no command believes a table with any wrong verdict under a new checksum" (
   if solver.solve().code_at(at) == code { return }
   with_table(() => {
     forge(at, code)
-    for command in ["judge {at}", "judge 137211", "play --from {at}", "play --as fox"] {
+    for command in ["judge {at}", "judge 137211", "play --from {at}", "play --as fox", "review -"] {
       expect run_command(command) == wrong_table
     }
 

@@ -76,7 +76,10 @@ pub fn Model.search(self) -> Verdict {
 pub fn Model.wins_within(self, winner: Side, moves: Int) -> Bool {
   if moves < 0 { return false }
   nexts = @successors()
-  if nexts.is_empty() { return @search() == if winner is :fox { :fox_wins } else { :geese_win } }
+  if nexts.is_empty() {
+    return @search() == if winner is :fox { :fox_wins } else { :geese_win }
+  }
+
   if @turn == winner {
     nexts.any(next => next.wins_within(winner, moves - 1))
   } else {

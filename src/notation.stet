@@ -88,6 +88,12 @@ pub table verdict_text(verdict: Verdict) -> Str {
   :draw      => "a draw"
 }
 
+// Gives a position's verdict, and says whether the game is over.
+pub fn standing(position: Position, verdict: Verdict) -> Text {
+  timing = if rules.outcome(position) is none { "with best play" } else { "and the game is over" }
+  "{verdict_text(verdict)}, {timing}"
+}
+
 fn parse_point(text: [u8]) -> Point? {
   [column, row] = text else return none
   if column is not 'a'..='e' or row is not '1'..='5' { return none }

@@ -1,4 +1,4 @@
-// Reads the table's file without holding it in memory. All of it is checked every time.
+// Reads the table's file, and checks all of it every time. Only a review holds it in memory.
 import crc
 import io
 import ./address { Address }
@@ -36,6 +36,12 @@ pub fn look_up(path: Path, positions: [Position]) -> Table {
   var excerpt = Excerpt.of(positions)
   scan(path, (piece, at) => excerpt.take_from(piece, at))
   Table.from_excerpt(excerpt) else panic("a file that passes its test has every verdict")
+}
+
+pub fn read_whole(path: Path) -> Table {
+  claim if succeeds { result.knows_everything() }
+
+  table_file.decode(io.open(path).read_all(max_bytes: file_size))
 }
 
 // During a game, the file is read again a page at a time.

@@ -217,7 +217,7 @@ fn Session.blame(self) -> Text {
   // It blames the move that led from a game that wasn't lost to one that was, if there was one.
   claim if @is_informed {
     if @game.slips.last() is some(slip) {
-      result == slip.description()
+      result == slip.description(slip.harm())
         and not is_lost_for(slip.position, @game.person)
         and is_lost_for(rules.after(slip.position, slip.move), @game.person)
     } else {
@@ -226,7 +226,7 @@ fn Session.blame(self) -> Text {
   }
 
   slip = @game.slips.last() else return "You were lost before you made a move."
-  slip.description()
+  slip.description(slip.harm())
 }
 
 // Lists the person's slips, each with the options that replay the game from just before it.
@@ -236,7 +236,9 @@ fn Session.review(self) -> Text {
   }
 
   var text = ""
-  for slip in @game.slips { text.add("\n{slip.description()}\n{slip.how_to_retry()}\n") }
+  for slip in @game.slips {
+    text.add("\n{slip.description(slip.harm())}\n{slip.how_to_retry()}\n")
+  }
 
   text
 }

@@ -44,10 +44,20 @@ pub fn Slip.of(table: Table, position: Position, move: Move, number: Int) -> Sli
   Slip { number, position, move, before, after, better: oracle.best_moves(table, position) }
 }
 
-pub fn Slip.description(self) -> Text {
-  harm = if @after is :draw { "threw away the win" } else { "lost the game" }
+pub table Harm    | words: Str {
+  threw_away_win  | "threw away the win"
+  could_have_lost | "could have lost the game"
+  lost            | "lost the game"
+}
+
+// What the slip costs against an opponent who makes none.
+pub fn Slip.harm(self) -> Harm {
+  if @after is :draw { :threw_away_win } else { :lost }
+}
+
+pub fn Slip.description(self, harm: Harm) -> Text {
   missed = if @before == rules.win_for(@position.turn) { "won" } else { "drawn" }
-  "Move {@number}, {move_text(@move)}, {harm}. {one_of(@better)} would have {missed}."
+  "Move {@number}, {move_text(@move)}, {harm.words}. {one_of(@better)} would have {missed}."
 }
 
 // Gives the options that replay the game from just before the slip.
