@@ -11,6 +11,8 @@ pub type Game {
   pub readonly position: Position,
   pub readonly person: Side,
   pub readonly moves_made: Int = 0,
+  // Both sides' moves. `moves_made` counts only the person's.
+  pub readonly moves: List<Move> = [],
   pub readonly slips: List<Slip> = [],
   pub readonly start: ProofOnly<Position>,
   // Every table that it has been given was right.
@@ -72,6 +74,7 @@ pub fn Game.play_person(edit self, table: Table, move: Move) {
   @moves_made += 1
   if Slip.of(table, @position, move, @moves_made) is some(slip) { @slips.push(slip) }
   @position = rules.after(@position, move)
+  @moves.push(move)
 }
 
 // Returns none if it isn't the oracle's turn, or the game is over.
@@ -98,5 +101,6 @@ pub fn Game.play_oracle(edit self, table: Table, edit rng: random.Rng) -> Move? 
   proof if is_right(table) { oracle.best_moves_keep_the_verdict(table, @position) }
   move = try oracle.choose(table, @position, edit rng)
   @position = rules.after(@position, move)
+  @moves.push(move)
   move
 }

@@ -5,10 +5,12 @@ import system
 import ./address { Address, position_count }
 import ./audit { Audit }
 import ./board { Position, Side }
+import ./game { Game }
 import ./history { History }
 import ./judge
 import ./notation
 import ./record
+import ./recorder { Recorder }
 import ./review
 import ./saved_table { SavedTable }
 import ./session
@@ -24,7 +26,7 @@ data Options {
 type Command =
   | solve                         // solve every position, and save the table
   | judge(position: Text)         // give the verdicts for a position, or an address, and its moves
-  | play(Play)                    // play against the oracle
+  | play(Play)                    // play against the oracle, and save the game with --record
   | review(file: cli.FileOrDash)  // show the mistakes in a recorded game, and the winning lines
   | check                         // test every saved verdict against the rules
 
@@ -32,9 +34,13 @@ data Play {
   side: Side = :geese,  // the side that you play
   from: Text?,          // a position or an address to start from, in place of the opening
   seed: u64?,           // makes the oracle's choices repeatable
+  record: cli.File?,    // a new file to record the game in, for review
 }
 
-Play is cli.Cli { side as "--as", from as "--from POSITION" }
+Play is cli.Cli {
+  side as "--as", from as "--from POSITION", record as "--record FILE"
+}
+
 Options is cli.Cli { table as "-t --table FILE", command as "COMMAND" }
 
 // Ends the run with a message.
@@ -48,10 +54,8 @@ fn main() -> u8 {
     plain_judge(Env.args()) else (cli.read<Options>("foxgeese") catch e { return cli.report(e) })
   path: Path = options.table?.path() else "foxgeese.table"
   run(options.command, path) catch stop {
-    return io.report(stop.exit_code, "foxgeese: {system.unquoted_line(stop.message)}")
+    io.report(stop.exit_code, "foxgeese: {system.unquoted_line(stop.message)}")
   }
-
-  0
 }
 
 // `judge POSITION` is the command that's run most, and the full parser adds a twentieth to its
@@ -62,7 +66,8 @@ fn plain_judge(args: [system.Setting]) -> Options? {
   Options { table: none, command: :judge("{position}") }
 }
 
-fn run(command: Command, path: Path) {
+// Returns the exit code.
+fn run(command: Command, path: Path) -> u8 {
   match command {
     :solve => solve(path)
     :check => check(path)
@@ -70,13 +75,18 @@ fn run(command: Command, path: Path) {
       position = if options.from is some(text) { read_position(text) } else { board.opening }
       seed = options.seed else u64(Random.below(1 << 62))
       saved = reading(() => SavedTable.open(path))
-      play(saved, position, options.side, seed) catch io.Error(e) {
+      {
+        recorder = options.record.map(file => Recorder.create(file.path(), position))
+        return play(saved, position, options.side, seed, recorder)
+      } catch io.Error(e) {
         fail Stop { exit_code: failed, message: "{e}" }
       }
     }
     :judge(text) => report_on(path, read_position(text))
     :review(file) => review_game(path, read_record(file))
   }
+
+  0
 }
 
 fn solve(path: Path) {
@@ -87,7 +97,13 @@ fn solve(path: Path) {
   Console.print("Solved {position_count.with_commas()} positions, and saved them in {size} bytes.")
 }
 
-fn play(take saved: SavedTable, position: Position, person: Side, seed: u64) {
+fn play(
+  take saved: SavedTable,
+  position: Position,
+  person: Side,
+  seed: u64,
+  take recorder: Recorder?,
+) -> u8 {
   saved.fetch(session.needs_to_start(position, person))
   var (talk, text) = session.start(saved.table, position, person, seed)
   var input = io.stdin()
@@ -95,6 +111,7 @@ fn play(take saved: SavedTable, position: Position, person: Side, seed: u64) {
     // At each prompt, the oracle has gloated if the game is lost.
     invariant talk.is_up_to_date()
 
+    keep_record(edit recorder, talk.game)
     io.write_stdout(text + talk.prompt())
     if input.read_line() is some(typed) {
       saved.fetch(talk.needs(typed))
@@ -104,7 +121,17 @@ fn play(take saved: SavedTable, position: Position, person: Side, seed: u64) {
     }
   }
 
+  keep_record(edit recorder, talk.game)
   io.write_stdout(text)
+  if recorder?.has_failed == true { failed } else { 0 }
+}
+
+fn keep_record(edit recorder: Recorder?, game: Game) {
+  if edit recorder is some(open) {
+    open.update(game.moves) catch e {
+      Log.line("foxgeese: {e}. The rest of the game isn't recorded.")
+    }
+  }
 }
 
 fn report_on(path: Path, position: Position) {

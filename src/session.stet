@@ -19,7 +19,7 @@ const help = """
   """
 
 pub type Session {
-  game: Game,
+  pub readonly game: Game,
   rng: random.Rng,
   has_gloated: Bool = false,
   pub readonly is_over: Bool = false,

@@ -74,3 +74,32 @@ for disturb in [[program, "solve"], ["cp", "/dev/null", "foxgeese.table"]]:
     subprocess.run(disturb, check=True)
     assert greeting + game.communicate(b"c3-c2\n")[0] == expected and game.returncode == 0
 END
+
+# A record that can't grow, even in the middle of a line, keeps its whole turns and spoils no game.
+"$PROGRAM" solve
+python3 - <<'END'
+import os, resource, subprocess
+start = "...../...../..G../G..../GFG.G:geese"
+play = [os.environ["PROGRAM"], "play", "--from", start, "--seed", "1"]
+typing = dict(input="c3-c2\nc2-c1\n", capture_output=True, text=True)
+expected = subprocess.run(play, **typing).stdout
+stages = ["", f"{start}\n", f"{start}\nc3-c2\nb1xd1\n"]
+for size in range(len(stages[-1] + "c2-c1\nd1xb1\n")):
+    limit = lambda: resource.setrlimit(resource.RLIMIT_FSIZE, (size, size))
+    game = subprocess.run(play + ["--record", f"cut{size}"], preexec_fn=limit, **typing)
+    assert (game.returncode, game.stdout) == (1, expected), game
+    assert game.stderr.count("\n") == 1 and f"cut{size}" in game.stderr, game
+    assert open(f"cut{size}").read() == [text for text in stages if len(text) <= size][-1]
+END
+
+# Whatever has the record's name is left alone, even a link that leads nowhere.
+ln -s nowhere dangling
+for taken in foxgeese.table dangling pipe . /dev/null /dev/stdout; do
+  code=0
+  "$PROGRAM" play --record "$taken" < /dev/null > game 2> refusal || code=$?
+  test "$code" -eq 1
+  test ! -s game
+  grep -qF "\"$taken\"" refusal
+done
+test ! -e nowhere
+"$PROGRAM" check | diff checked -
