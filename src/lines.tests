@@ -53,3 +53,29 @@ test "on small endings, each move of a line is the first that a plain search fin
 
   expect long_wins.has(:fox) and long_wins.has(:geese)
 }
+
+test "all over the table, a line is legal, and its length follows from those a move later" {
+  set_time_limit(120s)
+  var finder = Finder.new(solver.solve())
+  for at in 0..position_count by 4999 {
+    position = address.position_at(at)
+    line = finder.line(position) else continue
+    var now = position, winning_moves = 0
+    for move in line.moves {
+      winning_moves += Int(now.turn == line.winner)
+      expect Model.of(now).successors().any(next => next.position() == rules.after(now, move))
+      now = rules.after(now, move)
+    }
+
+    expect winning_moves == line.length and rules.outcome(now) == win_for(line.winner)
+    if line.moves.is_empty() { continue }
+
+    later = Model.of(position).successors().filter_map(next => finder.line(next.position()))
+    lengths = later.filter(each => each.winner == line.winner).map(each => each.length)
+    if position.turn == line.winner {
+      expect lengths.min() == line.length - 1
+    } else {
+      expect lengths.max() == line.length
+    }
+  }
+}

@@ -8,6 +8,7 @@ import ./board { Position, Side }
 import ./game { Game }
 import ./history { History }
 import ./judge
+import ./lines { Finder }
 import ./notation
 import ./record
 import ./recorder { Recorder }
@@ -146,8 +147,8 @@ fn report_on(path: Path, position: Position) {
 }
 
 fn review_game(path: Path, history: History) {
-  table = reading(() => saved_table.read_whole(path))
-  show(review.report(table, history))
+  var finder = Finder.new(reading(() => saved_table.read_whole(path)))
+  show(review.report(edit finder, history))
 }
 
 fn check(path: Path) {

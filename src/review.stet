@@ -7,11 +7,8 @@ import ./rules { win_for }
 import ./slips { Slip }
 import ./verdicts { Table }
 
-pub fn report(take table: Table, history: History) -> Text {
-  proved require table.knows_everything()
-
-  found = find_slips(table, history)
-  var finder = Finder.new(table)
+pub fn report(edit finder: Finder, history: History) -> Text {
+  found = find_slips(finder.table, history)
   var text = "Start: {summary(finder.table, history.start)}\n"
   if found.is_empty() { text.add("No mistakes.\n") }
   for index, slip in found {

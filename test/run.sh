@@ -88,7 +88,11 @@ for size in range(len(stages[-1] + "c2-c1\nd1xb1\n")):
     limit = lambda: resource.setrlimit(resource.RLIMIT_FSIZE, (size, size))
     game = subprocess.run(play + ["--record", f"cut{size}"], preexec_fn=limit, **typing)
     assert (game.returncode, game.stdout) == (1, expected), game
-    assert game.stderr.count("\n") == 1 and f"cut{size}" in game.stderr, game
+
+    # A development build's runtime adds a line of its own, which a release's doesn't.
+    said = game.stderr.replace("Disk.write_at failed: too_large (said once an hour)\n", "", 1)
+    warning = "it's too large. The rest of the game isn't recorded."
+    assert said == f'foxgeese: "cut{size}": {warning}\n', game
     assert open(f"cut{size}").read() == [text for text in stages if len(text) <= size][-1]
 END
 
@@ -103,3 +107,10 @@ for taken in foxgeese.table dangling pipe . /dev/null /dev/stdout; do
 done
 test ! -e nowhere
 "$PROGRAM" check | diff checked -
+
+# One of the largest searches, at the end of a record that's far larger than a review's memory.
+{
+  yes '# c4-c3' | head -n 10000000
+  echo GGGGG/...G./...../....F/.....:fox
+} | "$PROGRAM" review - > reviewed
+grep -qF '  The geese win in 22: ' reviewed
