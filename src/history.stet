@@ -8,6 +8,7 @@ pub type History {
   pub readonly moves: List<Move> = [],
   pub readonly position: Position,
 }
+  claim reached(@start, @moves) == @position
 
 pub fn History.new(start: Position) -> History { History { start, position: start } }
 
@@ -16,4 +17,13 @@ pub fn History.play(edit self, move: Move) {
 
   @position = rules.after(@position, move)
   @moves.push(move)
+}
+
+// Where these moves lead, or none if one of them is illegal.
+pub spec fn reached(start: Position, moves: [Move]) -> Position? {
+  claim if result is some(end) { (end.turn == start.turn) == (moves.size % 2 == 0) }
+
+  move = moves.last() else return start
+  position = try reached(start, moves[..moves.size - 1])
+  if rules.is_legal(position, move) { rules.after(position, move) } else { none }
 }

@@ -82,3 +82,62 @@ pub proof fn some_move_keeps(position: Position) {
   require can_move(position)
   claim any move: Move { keeps_verdict(position, move) }
 }
+
+// Whatever its opponent does, this side can win with at most this many moves of its own.
+pub spec fn wins_within(position: Position, winner: Side, moves: Int) -> Bool {
+  opaque
+
+  decreases countdown(position)
+
+  if not can_move(position) {
+    return moves >= 0 and final_verdict(position) == win_for(winner)
+  }
+
+  if position.turn == winner {
+    any move: Move {
+      is_legal(position, move) and wins_within(after(position, move), winner, moves - 1)
+    }
+  } else {
+    every move: Move {
+      if is_legal(position, move) { wins_within(after(position, move), winner, moves) }
+    }
+  }
+}
+
+// No defence lasts longer than this, and no faster win can be forced.
+pub spec fn wins_in_exactly(position: Position, winner: Side, length: Int) -> Bool {
+  wins_within(position, winner, length) and not wins_within(position, winner, length - 1)
+}
+
+pub proof fn more_moves_never_hurt(position: Position, winner: Side, few: Int, many: Int) {
+  decreases countdown(position)
+  claim if few <= many and wins_within(position, winner, few) {
+    wins_within(position, winner, many)
+  }
+
+  spec used = Int(position.turn == winner)
+  prove every move: Move {
+    if is_legal(position, move)
+        and few <= many
+        and wins_within(after(position, move), winner, few - used) {
+      wins_within(after(position, move), winner, many - used)
+    }
+  } by {
+    more_moves_never_hurt(after(position, move), winner, few - used, many - used)
+  }
+}
+
+// So only the moves that keep a win can lead to a fast one.
+pub proof fn a_forced_win_is_the_verdict(position: Position, winner: Side, moves: Int) {
+  decreases countdown(position)
+  claim if wins_within(position, winner, moves) { searched(position) == win_for(winner) }
+
+  spec left = moves - Int(position.turn == winner)
+  prove every move: Move {
+    if is_legal(position, move) and wins_within(after(position, move), winner, left) {
+      searched(after(position, move)) == win_for(winner)
+    }
+  } by {
+    a_forced_win_is_the_verdict(after(position, move), winner, left)
+  }
+}
