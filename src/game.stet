@@ -1,10 +1,11 @@
 // One game between a person and the oracle, with a record of what the person has thrown away.
 import random
 import ./board { Position, Side }
+import ./history { reached, turns_of }
 import ./oracle
 import ./rules { Move }
 import ./search { is_lost_for, is_right, keeps_verdict, searched }
-import ./slips { Slip }
+import ./slips { Slip, are_slips_of }
 import ./verdicts { Table }
 
 pub type Game {
@@ -25,6 +26,11 @@ pub type Game {
   claim if @is_informed {
     searched(@position) == if @slips.last() is some(slip) { slip.after } else { searched(@start) }
   }
+
+  // Its moves replay the game, and nobody made a slip in them but those that it lists.
+  claim reached(@start, @moves) == @position
+    and @moves_made == turns_of(@person, @start, @moves.size)
+  claim if @is_informed { are_slips_of(@slips, @start, @moves) }
 
   // Every move brings the end nearer.
   claim 0 <= @moves_made <= rules.countdown(@start) - rules.countdown(@position)
@@ -72,7 +78,11 @@ pub fn Game.play_person(edit self, table: Table, move: Move) {
   @is_informed = proof_only(@is_informed and is_right(table))
 
   @moves_made += 1
-  if Slip.of(table, @position, move, @moves_made) is some(slip) { @slips.push(slip) }
+  if Slip.of(table, @position, move, @moves_made) is some(slip) {
+    proof if @is_informed { slips.one_more_slip(@slips, @start, @moves, slip) }
+    @slips.push(slip)
+  }
+
   @position = rules.after(@position, move)
   @moves.push(move)
 }

@@ -1,5 +1,5 @@
 // The moves of a game, by both sides.
-import ./board { Position }
+import ./board { Position, Side }
 import ./rules { Move }
 
 // `position` is where the moves have led.
@@ -26,4 +26,17 @@ pub spec fn reached(start: Position, moves: [Move]) -> Position? {
   move = moves.last() else return start
   position = try reached(start, moves[..moves.size - 1])
   if rules.is_legal(position, move) { rules.after(position, move) } else { none }
+}
+
+// How many of a game's first moves are this side's.
+pub spec fn turns_of(side: Side, start: Position, moves: Int) -> Int {
+  (moves + Int(start.turn == side)) / 2
+}
+
+pub proof fn each_move_is_legal(start: Position, moves: [Move], index: Int) {
+  require reached(start, moves) is not none, 0 <= index < moves.size
+  decreases moves.size
+  claim reached(start, moves[..index]) is some(position) and rules.is_legal(position, moves[index])
+
+  if index < moves.size - 1 { each_move_is_legal(start, moves[..moves.size - 1], index) }
 }

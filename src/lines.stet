@@ -4,7 +4,7 @@ part proofs/lines
 
 import ./address { address_of, position_count }
 import ./board { Position, Side }
-import ./history { reached }
+import ./history { reached, turns_of }
 import ./rules { Move, win_for }
 import ./search { is_right, more_moves_never_hurt, searched, wins_in_exactly, wins_within }
 import ./verdicts { Table }
@@ -20,11 +20,6 @@ pub spec fn Line.is_exact(self, start: Position) -> Bool {
     and rules.final_verdict(end) == win_for(@winner)
     and @length == turns_of(@winner, start, @moves.size)
     and wins_in_exactly(start, @winner, @length)
-}
-
-// How many of a game's first moves are this side's.
-pub spec fn turns_of(side: Side, start: Position, moves: Int) -> Int {
-  (moves + Int(start.turn == side)) / 2
 }
 
 // `lengths` has a byte for each address, so a whole review searches no position twice, and its

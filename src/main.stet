@@ -147,6 +147,11 @@ fn report_on(path: Path, position: Position) {
 }
 
 fn review_game(path: Path, history: History) {
+  // The verdicts come from this file, which has passed its test.
+  claim before review.report(used, _) {
+    any saved_table.read_whole(from) returned table { from == path and table == used.table }
+  }
+
   var finder = Finder.new(reading(() => saved_table.read_whole(path)))
   show(review.report(edit finder, history))
 }

@@ -40,6 +40,9 @@ pub fn look_up(path: Path, positions: [Position]) -> Table {
 
 pub fn read_whole(path: Path) -> Table {
   claim if succeeds { result.knows_everything() }
+  claim if succeeds {
+    any table_file.decode(_) returned table { table == result }
+  }
 
   table_file.decode(io.open(path).read_all(max_bytes: file_size))
 }

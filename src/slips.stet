@@ -1,5 +1,6 @@
 // Mistakes: how one is found, and how it's worded.
 import ./board { Position }
+import ./history { reached, turns_of }
 import ./notation { move_text, one_of, position_text }
 import ./oracle
 import ./rules { Move, Verdict }
@@ -24,6 +25,26 @@ pub spec fn Slip.is_true(self) -> Bool {
     and @after == searched(rules.after(@position, @move))
     and @after.worth_to(@position.turn) < @before.worth_to(@position.turn)
     and every move: Move { @better.has(move) == keeps_verdict(@position, move) }
+}
+
+// These are the game's slips: one for each move that gave something away, in order, and no other.
+pub spec fn are_slips_of(found: [Slip], start: Position, moves: [Move]) -> Bool {
+  move = moves.last() else return found.is_empty()
+  earlier = moves[..moves.size - 1]
+  position = reached(start, earlier) else return false
+  if keeps_verdict(position, move) { return are_slips_of(found, start, earlier) }
+
+  found.last() is some(slip)
+    and slip.is_true()
+    and (slip.position, slip.move) == (position, move)
+    and slip.number == turns_of(position.turn, start, moves.size)
+    and are_slips_of(found[..found.size - 1], start, earlier)
+}
+
+pub proof fn one_more_slip(found: [Slip], start: Position, moves: [Move], slip: Slip) {
+  require are_slips_of(found, start, moves), reached(start, moves) == slip.position
+  require slip.is_true(), slip.number == turns_of(slip.position.turn, start, moves.size + 1)
+  claim are_slips_of(found + [slip], start, moves + [slip.move])
 }
 
 // Returns none if the move gives nothing away.
