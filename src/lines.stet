@@ -50,7 +50,6 @@ pub fn Finder.line(edit self, position: Position) -> Line? {
   var moves = List<Move>(), now = position
   while @choose(now, winner) is some(choice) {
     invariant @table == old @table and reached(position, moves) == now
-    invariant @table.says(now) == win_for(winner)
     invariant if is_right(@table) {
       wins_in_exactly(now, winner, length - turns_of(winner, position, moves.size))
     }
@@ -84,8 +83,6 @@ fn Finder.choose(edit self, position: Position, winner: Side) -> Choice? {
   var best: Choice? = none
   moves = rules.moves(position)
   for done, move in moves {
-    invariant @table == old @table
-    invariant if best is some(choice) { keeps_win(@table, position, winner, choice.move) }
     invariant if is_right(@table) and best is some(choice) { is_measured(position, winner, choice) }
     invariant if is_right(@table) {
       every each in moves[..done] { is_no_better(position, winner, each, best) }

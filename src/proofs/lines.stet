@@ -74,18 +74,12 @@ proof fn keep_the_better(
   }
 
   rival = best else return
-  more_moves_never_hurt(
-    rules.after(position, choice.move),
-    winner,
-    rival.length - 2,
-    choice.length - 2,
-  )
-  more_moves_never_hurt(rules.after(position, choice.move), winner, choice.length, rival.length)
   prove every move: Move {
     if rules.is_legal(position, move) and is_no_better(position, winner, move, best) {
       is_no_better(position, winner, move, kept)
     }
   } by {
+    // The winner's best only gets shorter, and the loser's only gets longer.
     more_moves_never_hurt(rules.after(position, move), winner, choice.length - 2, rival.length - 2)
     more_moves_never_hurt(rules.after(position, move), winner, rival.length, choice.length)
   }
@@ -113,7 +107,6 @@ proof fn the_best_is_on_line(position: Position, winner: Side, best: Choice?) {
       }
     } by {
       search.a_forced_win_is_the_verdict(rules.after(position, move), winner, choice.length - 2)
-      prove is_no_better(position, winner, move, best)
     }
   } else {
     // The loser has no move that escapes, so all of its moves were compared.
@@ -123,7 +116,6 @@ proof fn the_best_is_on_line(position: Position, winner: Side, best: Choice?) {
       }
     } by {
       search.no_move_improves(position, move)
-      prove is_no_better(position, winner, move, best)
     }
   }
 }
@@ -131,6 +123,7 @@ proof fn the_best_is_on_line(position: Position, winner: Side, best: Choice?) {
 proof fn one_length_is_exact(position: Position, winner: Side, a: Int, b: Int) {
   claim if wins_in_exactly(position, winner, a) and wins_in_exactly(position, winner, b) { a == b }
 
+  // Neither can be less than the other.
   more_moves_never_hurt(position, winner, a, b - 1)
   more_moves_never_hurt(position, winner, b, a - 1)
 }
