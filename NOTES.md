@@ -1,9 +1,11 @@
 # Notes
 
 ## Open questions
-- A review can end where the loser is to move, and each of its moves ends the game. The winner then
-  needs no move, so the line reads "The geese win in 0: b2-b1". Should that be "at once"? The ticket
-  gives those words only for a mistake that ended the game.
+- Should `--limit` save a game that the oracle has gloated over? The ticket calls a game that's
+  "still undecided" a draw, but a draw after a gloat would break rule 3, which it doesn't name. So a
+  lost game goes on past the limit, to its end. The other way is to gloat only over a win that fits
+  in the limit. Then a move could lose the game without being a mistake in its review, so rule 4 or
+  rule 9 would have to change.
 
 ## Rules that must always hold
 1. Every board has an address of its own, and that address gives the same board back.
@@ -17,6 +19,8 @@
 8. In a review, at most one move "lost the game", and its mover is lost in every position after it.
 9. Reviewing a game that `play` recorded finds just the mistakes that `play` told me of, with the
    same numbers, and none by the oracle.
+10. No game is called a draw for its length before I've made my N moves and the oracle has replied.
+11. Without `--limit`, no game is called a draw for its length.
 
 The owner allows one exception: a table that's forged on purpose to keep the right checksum need
 only be found by `check`.
@@ -29,6 +33,8 @@ only be found by `check`.
 - In a game that starts from a lost position, the oracle gloats at once and blames no move.
 - There's no undo, since that would escape a gloat. The review gives options to replay each mistake.
 - A line that isn't a legal move costs no turn. `resign` and the end of input are the same as `quit`.
+- `--limit` changes none of the oracle's moves or taunts. If my Nth move loses, it gloats and plays
+  on. Nothing is said when a lost game passes the limit.
 - Any placing of one fox and up to six geese is a position, even if no game could reach it.
 - `solve` replaces whatever file is at the table's path.
 - `solve` can save to /dev/null, or to a stream such as /dev/stdout, /dev/stderr or /dev/fd/3. Other
@@ -37,6 +43,8 @@ only be found by `check`.
   word, by a table that's solved again in memory.
 - A record may be empty, may begin with a byte-order mark, and may have any bytes in its comments.
   It can't start from an address. A CR without an LF doesn't end a word or a line.
+- A review never says "in 0". If each of the fox's moves ends the game in its defeat, the line is
+  "The geese win at once, whatever the fox plays."
 - `review` stops reading at the first bad word. One of over 100 bytes is just called too long.
 - `play --record` creates its file only once the position and the table have been accepted. If the
   file is created but the starting position can't be written, that counts as a later write.
