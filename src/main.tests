@@ -142,8 +142,12 @@ test "the review of an unfinished game ends with its winning line, if it has one
       No mistakes.
       End: GGGGG/..G../...../...../..F..:geese, a draw, with best play.
       """)
-    expect run_command("review -", input: "F..../...../...../...../GGGGG:fox").stdout
-      .ends_with("with best play.\n  The geese win in 0: a5-a4\n")
+    expect run_command("review -", input: "F..../...../...../...../GGGGG:fox\n") == printed("""
+      Start: F..../...../...../...../GGGGG:fox, the geese win, with best play.
+      No mistakes.
+      End: F..../...../...../...../GGGGG:fox, the geese win, with best play.
+        The geese win at once, whatever the fox plays.
+      """)
     expect run_command("review -", input: "F..../...../...../...../GGGGG:geese") == printed("""
       Start: F..../...../...../...../GGGGG:geese, the geese win, and the game is over.
       No mistakes.

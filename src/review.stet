@@ -114,6 +114,9 @@ fn win_text(line: Line) -> Text {
 
 fn line_text(line: Line) -> Text {
   if line.moves.is_empty() { return "at once." }
+
+  // Only the geese can win without another move, since the fox has to eat.
+  if line.length == 0 { return "at once, whatever the fox plays." }
   "in {line.length}: {line.moves.map(move => move_text(move)).join(" ")}"
 }
 
