@@ -27,15 +27,16 @@ data Options {
 type Command =
   | solve                         // solve every position, and save the table
   | judge(position: Text)         // give the verdicts for a position, or an address, and its moves
-  | play(Play)                    // play against the oracle, and save the game with --record
+  | play(Play)                    // play against the oracle, with an optional --record and --limit
   | review(file: cli.FileOrDash)  // show the mistakes in a recorded game, and the winning lines
   | check                         // test every saved verdict against the rules
 
 data Play {
-  side: Side = :geese,  // the side that you play
-  from: Text?,          // a position or an address to start from, in place of the opening
-  seed: u64?,           // makes the oracle's choices repeatable
-  record: cli.File?,    // a new file to record the game in, for review
+  side: Side = :geese,    // the side that you play
+  from: Text?,            // a position or an address to start from, in place of the opening
+  seed: u64?,             // makes the oracle's choices repeatable
+  record: cli.File?,      // a new file to record the game in, for review
+  limit: session.Limit?,  // call a draw after N of your moves, unless the oracle has gloated
 }
 
 Play is cli.Cli {
@@ -78,7 +79,7 @@ fn run(command: Command, path: Path) -> u8 {
       saved = reading(() => SavedTable.open(path))
       {
         recorder = options.record.map(file => Recorder.create(file.path(), position))
-        return play(saved, position, options.side, seed, recorder)
+        return play(saved, position, options.side, seed, options.limit, recorder)
       } catch io.Error(e) {
         fail Stop { exit_code: failed, message: "{e}" }
       }
@@ -103,10 +104,11 @@ fn play(
   position: Position,
   person: Side,
   seed: u64,
+  limit: session.Limit?,
   take recorder: Recorder?,
 ) -> u8 {
   saved.fetch(session.needs_to_start(position, person))
-  var (talk, text) = session.start(saved.table, position, person, seed)
+  var (talk, text) = session.start(saved.table, position, person, seed, limit)
   var input = io.stdin()
   while not talk.is_over {
     // At each prompt, the oracle has gloated if the game is lost.

@@ -18,8 +18,12 @@ const help = """
   Type a move such as c4-c3, or: moves, help, quit.
   """
 
+// The number of the person's moves after which an undecided game is called a draw.
+pub type Limit = Int where 1 <= it <= 99
+
 pub type Session {
   pub readonly game: Game,
+  limit: Limit?,
   rng: random.Rng,
   has_gloated: Bool = false,
   pub readonly is_over: Bool = false,
@@ -46,6 +50,14 @@ pub spec fn Session.is_up_to_date(self) -> Bool {
     and (@is_over or (@game.position.turn == @game.person and rules.can_move(@game.position)))
 }
 
+// The person has used up their moves, and neither the rules nor a gloat have decided the game.
+pub spec fn Session.is_drawn_by_limit(self) -> Bool {
+  @limit is some(limit)
+    and @game.moves_made == limit
+    and rules.can_move(@game.position)
+    and not @has_gloated
+}
+
 // Lists the positions whose verdicts `start` needs.
 pub fn needs_to_start(position: Position, person: Side) -> List<Position> {
   claim every table: Table {
@@ -56,7 +68,13 @@ pub fn needs_to_start(position: Position, person: Side) -> List<Position> {
 }
 
 // Returns the session and its first words, which include the oracle's move if it goes first.
-pub fn start(table: Table, position: Position, person: Side, seed: u64) -> (Session, Text) {
+pub fn start(
+  table: Table,
+  position: Position,
+  person: Side,
+  seed: u64,
+  limit: Limit? = none,
+) -> (Session, Text) {
   proved require can_respond(table, position, person)
   claim result.0.is_up_to_date() and result.0.is_informed == is_right(table)
   claim result.0.game.person == person and result.0.game.start == position
@@ -67,6 +85,7 @@ pub fn start(table: Table, position: Position, person: Side, seed: u64) -> (Sess
 
   var session = Session {
     game: Game.new(position, person),
+    limit,
     rng: random.new(seed),
     is_informed: proof_only(is_right(table)),
   }
@@ -114,7 +133,8 @@ pub fn Session.answer(edit self, table: Table, line: [u8]) -> Text {
   claim before Game.play_person(_, _, move) { notation.parse_move(line) == move }
   claim Game.play_person.calls.size <= 1
   claim if notation.parse_move(line) is some(move) and rules.is_legal(old @game.position, move) {
-    @game.moves_made == old @game.moves_made + 1 and @is_over == not rules.can_move(@game.position)
+    @game.moves_made == old @game.moves_made + 1
+      and @is_over == (not rules.can_move(@game.position) or @is_drawn_by_limit())
   } else {
     @game == old @game and @is_over == is_farewell(line)
   }
@@ -163,7 +183,7 @@ fn Session.respond(edit self, table: Table) -> Text {
   proved require can_respond(table, @game.position, @game.person)
   proved require not @is_over, not @is_informed or is_right(table)
   claim @is_up_to_date() and @is_informed == old @is_informed
-  claim @is_over == not rules.can_move(@game.position)
+  claim @is_over == (not rules.can_move(@game.position) or @is_drawn_by_limit())
   claim @game.slips == old @game.slips and @game.start == old @game.start
   claim if @is_informed {
     @has_gloated == is_lost_for(old @game.position, @game.person)
@@ -206,9 +226,17 @@ fn Session.respond(edit self, table: Table) -> Text {
     text.add(@review())
   } else if was_gloating {
     text.add(spoken(taunts.needle(side, @game.moves_made)))
+  } else if not @has_gloated and @limit is some(limit) and @game.moves_made == limit {
+    // A gloat promises a win, so a game that has had one is played to its end.
+    text.add(@call_draw())
   }
 
   text
+}
+
+fn Session.call_draw(edit self) -> Text {
+  @is_over = true
+  "Game over: a draw. The move limit has been reached.\n{@review()}"
 }
 
 fn Session.blame(self) -> Text {
