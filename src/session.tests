@@ -1,4 +1,5 @@
 import ./board
+import ./lines { Finder }
 import ./model { random_position }
 import ./notation { parse_position }
 import ./solver
@@ -85,4 +86,65 @@ test "a line that isn't a legal move changes nothing" {
 
   expect session.answer(table, [0xff, 0xfe, 0, 27]).starts_with("Type a move")
   expect session.game.position == before and session.prompt() == "Move 1> " and not session.is_over
+}
+
+const called_mark = "Game over: a draw. The move limit has been reached.\n"
+
+test "a limit changes nothing until it's reached, and then draws a game that isn't lost or over" {
+  set_time_limit(120s)
+  table = solver.solve()
+  var rng = random.new(10), called = 0, played_on = 0, ended_at_limit = 0
+  for seed in 0..1000 {
+    person: Side = if seed % 2 == 0 { :fox } else { :geese }
+    loss = rules.win_for(person.opponent)
+    (position, limit) = (random_position(edit rng, 3 + rng.below(4)), 1 + rng.below(8))
+    var (limited, text) = start(table, position, person, u64(seed), limit)
+    var (plain, plain_text) = start(table, position, person, u64(seed))
+    var has_gloated = text.contains(gloat_mark), number = 0
+    expect text == plain_text and limited.is_over == plain.is_over
+
+    while not limited.is_over {
+      move = rng.choice(rules.moves(plain.game.position)) else panic("the game is over")
+      number += 1
+      text = limited.answer(table, move_text(move))
+      plain_text = plain.answer(table, move_text(move))
+      has_gloated = has_gloated or text.contains(gloat_mark)
+      if number == limit and not plain.is_over and table.verdict(plain.game.position) != loss {
+        mistakes = plain.leave().replace("You left the game.\n", "")
+        expect text == plain_text + called_mark + mistakes and limited.is_over
+        called += 1
+      } else {
+        expect text == plain_text and limited.is_over == plain.is_over
+        ended_at_limit += Int(number == limit and plain.is_over)
+      }
+    }
+
+    expect has_gloated == (rules.outcome(limited.game.position) == loss)
+    played_on += Int(number > limit)
+  }
+
+  expect called > 20 and played_on > 20 and ended_at_limit > 20
+}
+
+test "a win in N can be won within a limit of N, even if it comes with the oracle's reply" {
+  set_time_limit(120s)
+  table = solver.solve()
+  var finder = Finder.new(table), rng = random.new(11), won_on_reply = 0
+  for seed in 0..300 {
+    position = random_position(edit rng, 4 + rng.below(3), steps: 8)
+    person = position.turn
+    win = finder.line(position) else continue
+    if win.winner != person or win.length == 0 { continue }
+
+    var (session, text) = start(table, position, person, u64(seed), win.length)
+    while not session.is_over {
+      line = finder.line(session.game.position) else panic("the win is kept")
+      text = session.answer(table, move_text(line.moves[0]))
+    }
+
+    expect text.contains("Game over: {notation.verdict_text(rules.win_for(person))}.")
+    won_on_reply += Int(session.game.position.turn == person)
+  }
+
+  expect won_on_reply > 10
 }

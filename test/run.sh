@@ -114,3 +114,14 @@ test ! -e nowhere
   echo GGGGG/...G./...../....F/.....:fox
 } | "$PROGRAM" review - > reviewed
 grep -qF '  The geese win in 22: ' reviewed
+
+# No game is as long as the largest limit. Typing every move, over and over, plays one to its end.
+python3 - > typed <<'END'
+points = [column + row for column in "abcde" for row in "12345"]
+print("".join(f"{a}-{b}\n" for a in points for b in points) * 99)
+END
+for side in geese fox; do
+  "$PROGRAM" play --as "$side" --seed 1 < typed > game
+  grep -qF 'Game over: ' game
+  "$PROGRAM" play --as "$side" --seed 1 --limit 99 < typed | cmp game -
+done
