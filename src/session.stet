@@ -23,7 +23,7 @@ pub type Limit = Int where 1 <= it <= 99
 
 pub type Session {
   pub readonly game: Game,
-  limit: Limit?,
+  pub readonly limit: Limit?,
   rng: random.Rng,
   has_gloated: Bool = false,
   pub readonly is_over: Bool = false,
@@ -43,11 +43,16 @@ pub type Session {
     (@has_gloated or not old @has_gloated) and @game.person == old @game.person
   }
 
+  claim every method { @limit == old @limit }
+
 // The oracle has said and done all that it should. It has gloated if the game is lost, and unless
-// the game is over, the person has a move to make.
+// the game is over, the person has a move to make. Only a gloat lets that move be past the limit.
 pub spec fn Session.is_up_to_date(self) -> Bool {
   (not @is_informed or @has_gloated == is_lost_for(@game.position, @game.person))
     and (@is_over or (@game.position.turn == @game.person and rules.can_move(@game.position)))
+    and (@is_over
+      or @has_gloated
+      or if @limit is some(limit) { @game.moves_made < limit } else { true })
 }
 
 // The person has used up their moves, and neither the rules nor a gloat have decided the game.
@@ -78,6 +83,9 @@ pub fn start(
   proved require can_respond(table, position, person)
   claim result.0.is_up_to_date() and result.0.is_informed == is_right(table)
   claim result.0.game.person == person and result.0.game.start == position
+  claim result.0.limit == limit and result.0.game.moves_made == 0
+  claim result.0.is_over == not rules.can_move(result.0.game.position)
+  claim Session.call_draw never called
   claim if is_right(table) { result.0.has_gloated == is_lost_for(position, person) }
   claim taunts.gloat.calls.size == Int(result.0.has_gloated) and taunts.needle never called
   claim if is_right(table) and taunts.last_word called { result.0.has_gloated }
@@ -139,6 +147,10 @@ pub fn Session.answer(edit self, table: Table, line: [u8]) -> Text {
     @game == old @game and @is_over == is_farewell(line)
   }
 
+  // The limit's draw is announced just when a move has ended a game that could have gone on.
+  claim Session.call_draw.calls.size
+    == Int(@game.moves_made > old @game.moves_made and @is_over and rules.can_move(@game.position))
+
   // If it gloats now, this line is the move that lost, and that's the last slip.
   claim if @is_informed and @has_gloated and not old @has_gloated {
     @game.slips.last() is some(slip)
@@ -182,8 +194,10 @@ pub fn Session.leave(edit self) -> Text {
 fn Session.respond(edit self, table: Table) -> Text {
   proved require can_respond(table, @game.position, @game.person)
   proved require not @is_over, not @is_informed or is_right(table)
+  proved require if @limit is some(limit) { @has_gloated or @game.moves_made <= limit }
   claim @is_up_to_date() and @is_informed == old @is_informed
   claim @is_over == (not rules.can_move(@game.position) or @is_drawn_by_limit())
+  claim Session.call_draw.calls.size == Int(@is_drawn_by_limit())
   claim @game.slips == old @game.slips and @game.start == old @game.start
   claim if @is_informed {
     @has_gloated == is_lost_for(old @game.position, @game.person)
@@ -235,6 +249,13 @@ fn Session.respond(edit self, table: Table) -> Text {
 }
 
 fn Session.call_draw(edit self) -> Text {
+  // There's a limit, the person has made all of its moves, and the oracle has replied.
+  proved require @limit is some(limit) and @game.moves_made >= limit
+  proved require @game.position.turn == @game.person
+
+  // The draw overturns neither a finished game's result nor a gloat.
+  proved require rules.can_move(@game.position), not @has_gloated
+
   @is_over = true
   "Game over: a draw. The move limit has been reached.\n{@review()}"
 }
