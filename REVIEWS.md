@@ -37,3 +37,55 @@ None of these is counted as a bug, but each could catch a user out.
 The gap that the owner has already allowed is as README.md describes it. With address 137211 forged
 to a fox's win under the right checksum, `judge` and `review` gave the wrong verdict, and the oracle
 gloated and then only drew. `check` named the address.
+
+## 2027-01-06, at 3644391
+A second review, of what the first didn't try. **Two bugs were found,** both in writing files. Each
+shows in a release as well as in a plain build.
+
+### Bugs
+1. **A record that's edited during its game loses moves, without a warning.** Here a comment is added
+   at the second prompt, as by an editor that saves in place:
+
+       { echo c4-c3; sleep 1
+         old=$(cat game); printf '# Monday\n%s\n' "$old" > game
+         echo c3-b2
+       } | foxgeese play --seed 1 --record game
+
+   - *Right:* the record has all four moves, `c4-c3 c1-c2 c3-b2 c2xa2`, since README.md allows
+     comments and says that a record is complete at each prompt. Or else `play` says that it has
+     stopped recording, leaves the file alone and exits with 1, as it does if the editor saves by
+     renaming.
+   - *Seen:* no warning, and exit 0. The record's moves are `c4-c3-b2` and `c2xa2`, so `c1-c2` is
+     gone, and `review game` refuses it. With `echo '# unsure' >> game` as the edit, the moves
+     survive and the comment is wiped out. A record that's emptied gets 48 NUL bytes before its
+     later moves.
+2. **`solve` doesn't treat /dev/fd/3 as a stream, unless it's also standard output or error.**
+
+       foxgeese solve --table /dev/fd/3 3>&1 >/dev/null | wc -c
+       echo hello > log; foxgeese solve --table /dev/fd/3 3>> log
+
+   - *Right:* the first prints 2375650. The second adds the table after `hello`, as
+     `--table /dev/stdout >> log` does. NOTES.md says that `solve` can save to "a stream such as
+     /dev/stdout, /dev/stderr or /dev/fd/3".
+   - *Seen:* in the first, `solve` writes nothing, and exits with 1 and "it's a pipe, a socket or a
+     device that can't be used here". So does `solve --table >(gzip > table.gz)`. The second exits
+     with 0, and `hello` is lost.
+
+### What else was tried
+- `judge` on 6,343 addresses, and on their boards: either side of every page of the file and of each
+  number of geese, and random ones. Its moves and addresses matched a separate model, and its verdicts
+  the table. From the 6,246 unfinished ones, the oracle's move had the preferences in NOTES.md.
+- Each command on an emulated processor without AVX-512. The table was the same.
+- 280 runs of `solve` and `play --record`, each set to get an error or a kill at one read, write,
+  sync, close or rename. The table was always the old or the new, and a record had only whole turns.
+- Input or output stalled for over five minutes. Input a byte at a time, by a socket and by a
+  non-blocking pipe. Ctrl-D within a line, and stopping and resuming at a terminal.
+- Options in each place and spelling, names that aren't UTF-8 or have 255 bytes, `..` after a link,
+  a doubled record, a UTF-16 one, and twelve games racing for one record.
+
+### For the owner to decide
+1. **A record that's replaced or removed during a game, or fails to sync, gets two or three
+   messages,** where README.md says "once". The extra ones are meant for a programmer, such as "To
+   handle that, call Disk.close". The exit code is right. Should a player see them?
+2. **`cat foxgeese.table | foxgeese play --table /dev/stdin` leaves the game at once,** and exits
+   with 0, since the table has used up the input. Should it be refused?
