@@ -1,8 +1,8 @@
 // These tests run the real main on a simulated machine.
 import crc
 import server/scenarios {
-  CommandResult, HostProcess, becomes_true, check_all_or_nothing, power_loss, read_file,
-  read_file_bytes, run_command, set_disk_fault, start_command, write_file,
+  CommandResult, HostProcess, becomes_true, check_all_or_nothing, main_host, power_loss, read_file,
+  read_file_bytes, remove_file, run_command, set_disk_fault, start_command, write_file,
 }
 import ./verdicts
 
@@ -298,6 +298,41 @@ test "a failed write is told of once, and the game goes on without its record" w
     expect player.wait_for_exit(5s) == 1 and player.stderr() == warning
     expect player.stdout() == run_command("play --from {trap} --seed 1", "c3-c2\nc2-c1\n").stdout
     expect read_file("game") == "{trap}\n"
+  })
+}
+
+// Calls `disturb` at this prompt of a recorded game, which then has to go on without its record.
+fn expect_record_left_alone(prompt: Int, disturb: fn()) {
+  moves = ["c3-c2\n", "c2-c1\n"]
+  player = start_command("play --from {trap} --seed 1 --record game")
+  for move in moves[..prompt - 1] { player.type_text(move) }
+  await_prompt(player, prompt)
+  disturb()
+  left = read_file_bytes("game")
+
+  for move in moves[prompt - 1..] { player.type_text(move) }
+  exit_code = player.wait_for_exit(5s)
+  expect read_file_bytes("game") == left
+  expect exit_code == 1
+  expect player.stderr().lines() is [warning] and warning.starts_with("foxgeese: \"game\": ")
+  expect player.stdout() == run_command("play --from {trap} --seed 1", moves.join("")).stdout
+}
+
+test "a record that's given a comment, or removed, during its game is left alone" with scenarios {
+  set_time_limit(120s)
+  change = each("comment first", "comment last", "remove")
+  with_table(() => expect_record_left_alone(2, () => match change {
+    "comment first" => edit_in_place("game", "# Monday\n{trap}\nc3-c2\nb1xd1\n")
+    "comment last" => edit_in_place("game", "{trap}\nc3-c2\nb1xd1\n# unsure\n")
+    else => remove_file("game")
+  }))
+}
+
+fn edit_in_place(path: Path, contents: [u8]) {
+  main_host().run_function(() => {
+    file = io.open_to_write(path)
+    file.write_at(0, contents)
+    file.resize(contents.size)
   })
 }
 
