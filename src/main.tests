@@ -1,5 +1,6 @@
 // These tests run the real main on a simulated machine.
 import crc
+import file_details
 import server/scenarios {
   CommandResult, HostProcess, becomes_true, check_all_or_nothing, main_host, power_loss, read_file,
   read_file_bytes, remove_file, run_command, set_disk_fault, start_command, write_file,
@@ -325,6 +326,46 @@ test "a record that's given a comment, or removed, during its game is left alone
     "comment first" => edit_in_place("game", "# Monday\n{trap}\nc3-c2\nb1xd1\n")
     "comment last" => edit_in_place("game", "{trap}\nc3-c2\nb1xd1\n# unsure\n")
     else => remove_file("game")
+  }))
+}
+
+// What a person can do to a file.
+type Meddling =
+  | overwrite(at: u8, byte: u8)
+  | splice(at: u8, removed: u8, added: List<u8>)
+  | replace(added: List<u8>)
+  | replace_with_link
+  | move_away
+  | remove
+
+test "whatever is done to a record during its game, play leaves it so, and says so once" (
+  meddling: Meddling,
+  is_before_first_move: Bool,
+) with scenarios {
+  set_time_limit(120s)
+  saved = if is_before_first_move { "{trap}\n" } else { "{trap}\nc3-c2\nb1xd1\n" }
+  var edited = copy saved.bytes
+  match meddling {
+    :overwrite(at, byte) => edited[at % saved.size] = byte
+    :splice(at, removed, added) => {
+      start = at % (saved.size + 1)
+      edited = concat([edited[..start], added, edited[min(start + removed, saved.size)..]])
+    }
+    else => {}
+  }
+
+  if meddling is :overwrite(_, _) | :splice(_, _, _) and edited == saved.bytes { return }
+  with_table(() => expect_record_left_alone(if is_before_first_move { 1 } else { 2 }, () => {
+    match meddling {
+      :overwrite(_, _) | :splice(_, _, _) => edit_in_place("game", edited)
+      :replace(added) => main_host().run_function(() => io.save("game", concat([saved, added])))
+      :replace_with_link => main_host().run_function(() => {
+        io.rename("game", "moved")
+        file_details.make_symlink("moved", "game")
+      })
+      :move_away => main_host().run_function(() => io.rename("game", "moved"))
+      :remove => remove_file("game")
+    }
   }))
 }
 

@@ -96,6 +96,43 @@ for size in range(len(stages[-1] + "c2-c1\nd1xb1\n")):
     assert open(f"cut{size}").read() == [text for text in stages if len(text) <= size][-1]
 END
 
+# A record that's meddled with is left as it is, even if its size and time are what they were. The
+# runtime has warnings of its own about such files, which only a real disk brings out.
+python3 - <<'END'
+import os, subprocess
+start = "...../...../..G../G..../GFG.G:geese"
+play = [os.environ["PROGRAM"], "play", "--from", start, "--seed", "1"]
+for case, meddling in enumerate([
+    "echo '# unsure' >> game",
+    ": > game",
+    "cp -p game old; printf '#' 1<> game; touch -r old game",
+    "cp -p game new; mv new game",
+    "mv game moved",
+    "rm game",
+    "rm game; mkfifo game",
+    "rm game; mkdir game",
+    "rm game; ln -s ../../checked game",
+    "cd ..; rm -r games",
+    "cd ..; mv games moved",
+]):
+    for typed in [b"c2-c1\n", b"quit\n"]:
+        top = f"meddled{case}-{len(typed)}"
+        os.makedirs(f"{top}/games")
+        contents = lambda: subprocess.check_output(["tar", "cf", "-", top])
+        pipes = dict(stdin=subprocess.PIPE, stdout=subprocess.PIPE, stderr=subprocess.PIPE)
+        game = subprocess.Popen(play + ["--record", f"{top}/games/game"], bufsize=0, **pipes)
+        game.stdin.write(b"c3-c2\n")
+        shown = b""
+        while not shown.endswith(b"Move 2> ") and game.poll() is None:
+            shown += game.stdout.read(4096)
+        subprocess.run(meddling, shell=True, cwd=f"{top}/games", check=True)
+        left = contents()
+        rest, said = game.communicate(typed, timeout=60)
+        assert game.returncode == 1 and contents() == left, meddling
+        assert said.count(b"\n") == 1 and f'"{top}/games/game"' in said.decode(), (meddling, said)
+        assert shown + rest == subprocess.check_output(play, input=b"c3-c2\n" + typed), meddling
+END
+
 # Whatever has the record's name is left alone, even a link that leads nowhere.
 ln -s nowhere dangling
 for taken in foxgeese.table dangling pipe . /dev/null /dev/stdout; do
