@@ -21,6 +21,7 @@
    same numbers, and none by the oracle.
 10. No game is called a draw for its length before I've made my N moves and the oracle has replied.
 11. Without `--limit`, no game is called a draw for its length.
+12. `play` never writes over anything that I wrote.
 
 The owner allows one exception: a table that's forged on purpose to keep the right checksum need
 only be found by `check`.
@@ -50,3 +51,6 @@ only be found by `check`.
   file is created but the starting position can't be written, that counts as a later write.
 - After a write fails, the record is cut back to what it held before that write, if the disk allows,
   so that it can still be reviewed.
+- `play` looks at its record before each prompt and at the end, so it tells me of a change even if
+  there's no move to add. A record that's moved, or replaced by a copy or a link, counts as changed.
+  One that's only touched, or saved in place with the same bytes, doesn't.

@@ -126,13 +126,19 @@ fn play(
 
   keep_record(edit recorder, talk.game)
   io.write_stdout(text)
-  if recorder?.has_failed == true { failed } else { 0 }
+  if recorder?.has_failed() == true { failed } else { 0 }
 }
 
 fn keep_record(edit recorder: Recorder?, game: Game) {
   if edit recorder is some(open) {
     open.update(game.moves) catch e {
-      Log.line("foxgeese: {e}. The rest of the game isn't recorded.")
+      reason: LogLine = if e.reason is :changed {
+        "\"{system.unquoted_line(e.path)}\": it has been changed, replaced or removed"
+      } else {
+        "{e}"
+      }
+
+      Log.line("foxgeese: {reason}. The rest of the game isn't recorded.")
     }
   }
 }
