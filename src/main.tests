@@ -171,6 +171,23 @@ test "a record that's bad or unreadable is reported before a missing table" with
 
 const trap = "...../...../..G../G..../GFG.G:geese"
 
+test "a record's lines may end in a bare CR" with scenarios {
+  with_table(() => {
+    expect run_command("review -", "# game\r{trap}\rc3-c2 # too bold\rb1xd1\r") == printed("""
+      Start: ...../...../..G../G..../GFG.G:geese, a draw, with best play.
+      Geese: Move 1, c3-c2, lost the game. c3-b2 would have drawn.
+        The fox wins in 2: b1xd1 c2-c1 d1xb1
+        To try again: play --as geese --from ...../...../..G../G..../GFG.G:geese
+      End: ...../...../...../G.G../G..FG:geese, the fox wins, with best play.
+        The fox wins in 1: c2-c1 d1xb1
+      """)
+
+    result = run_command("review -", "# one\rc4-c3\r\nc1-c2\n\r# five\r\nc3-d3\rnonsense\n")
+    expect result.exit_code == 2 and result.stdout == ""
+    expect result.stderr.starts_with("foxgeese: line 6: c3-d3 isn't legal.")
+  })
+}
+
 test "a game is recorded, and then reviewed" with scenarios {
   with_table(() => {
     input = "moves\nc3-c4\nC3 C2\nc2c1\n"
