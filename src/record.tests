@@ -56,3 +56,36 @@ test "a word that never ends is refused without being kept" {
 test "any bytes are read the same, wherever they're cut" (bytes: List<u8>, piece_size: u8) {
   expect read_in_pieces(bytes, Int(piece_size) + 1) == read_in_pieces(bytes, 1)
 }
+
+table LineEnd | text: Str {
+  lf          | "\n"
+  crlf        | "\r\n"
+  cr          | "\r"
+}
+
+type Word = nothing | next_move | longest_word
+type Line { word: Word, has_comment: Bool, end: LineEnd }
+
+test "a record is read the same, however each of its lines ends" (lines: List<Line>) {
+  var history = History.new(board.opening), plain = "", mixed = ""
+  for line in lines {
+    var words = ""
+    if line.word is :longest_word { words.add("x".repeat(max_word_bytes)) }
+    if line.word is :next_move and rules.moves(history.position).first() is some(move) {
+      words.add(move_text(move))
+      history.play(move)
+    }
+
+    if line.has_comment { words.add("# c4-c3") }
+
+    // A blank keeps a CR and the next line's LF from being one CRLF.
+    if words.is_empty() and mixed.ends_with("\r") and line.end is :lf { words.add(" ") }
+    plain.add("{words}\n")
+    mixed.add("{words}{line.end.text}")
+  }
+
+  expect read_whole(mixed) == read_whole(plain)
+  if lines.all(line => line.word is not :longest_word) {
+    expect read_whole("{mixed}?") == "{lines.size + 1}: \"?\" isn't a move"
+  }
+}
