@@ -22,6 +22,7 @@
 10. No game is called a draw for its length before I've made my N moves and the oracle has replied.
 11. Without `--limit`, no game is called a draw for its length.
 12. `play` never writes over anything that I wrote.
+13. A record gets the same review whether its lines end in LF, CRLF or CR.
 
 The owner allows one exception: a table that's forged on purpose to keep the right checksum need
 only be found by `check`.
@@ -43,7 +44,7 @@ only be found by `check`.
 - If the table's file is overwritten or can't be read during a game, the game goes on without a
   word, by a table that's solved again in memory.
 - A record may be empty, may begin with a byte-order mark, and may have any bytes in its comments.
-  It can't start from an address. A CR without an LF doesn't end a word or a line.
+  It can't start from an address.
 - A review never says "in 0". If each of the fox's moves ends the game in its defeat, the line is
   "The geese win at once, whatever the fox plays."
 - `review` stops reading at the first bad word. One of over 100 bytes is just called too long.

@@ -25,6 +25,8 @@ pub type Parser {
   line: Int = 1,
   bytes_read: Int = 0,
   is_in_comment: Bool = false,
+  // The CR of a CRLF ends the line, and its LF may come in the next piece.
+  is_after_cr: Bool = false,
 }
 
 pub fn Parser.new() -> Parser { Parser {} }
@@ -33,8 +35,8 @@ pub fn Parser.add(edit self, piece: [u8]) {
   for byte in piece {
     @bytes_read += 1
     match byte {
-      '\n' => {
-        if @word.ends_with("\r") { @word.truncate(@word.size - 1) }
+      '\n' if @is_after_cr => {}
+      '\n' | '\r' => {
         @end_word()
         @line += 1
         @is_in_comment = false
@@ -53,6 +55,8 @@ pub fn Parser.add(edit self, piece: [u8]) {
         }
       }
     }
+
+    @is_after_cr = byte == '\r'
   }
 }
 

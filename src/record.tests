@@ -31,14 +31,14 @@ test "a record starts from its first word, or else from the opening" {
 }
 
 test "moves are read in every one-word form, between blanks and comments" {
-  expect read_whole("C4C3\tc1xc2#c3-b2 é\r\n\n  b5-b4 # x\ry\nc2-c4#")
+  expect read_whole("C4C3\tc1xc2#c3-b2 é\r\n\n  b5-b4 # x\r# y\nc2-c4#")
     == "{opening} c4-c3 c1-c2 b5-b4 c2xc4"
 }
 
 test "the first bad word is refused, with its line" {
   expect read_whole("\nGGGGG/...../...../...../.....:fox x") == "2: there has to be exactly one fox"
   expect read_whole("c4-c3\r\n\r\nc1 c2\nx") == "3: \"c1\" isn't a move"
-  expect read_whole("c4-c3\rc1-c2") == "1: \"c4-c3\rc1-c2\" isn't a move"
+  expect read_whole("c4-c3\rc1-c2 # x\ry") == "3: \"y\" isn't a move"
   expect read_whole("137211") == "1: \"137211\" isn't a move"
   expect read_whole("{opening}\n{ending}") == "2: \"{ending}\" isn't a move"
   expect read_whole("c4-c3 {ending}") == "1: \"{ending}\" isn't a move"
