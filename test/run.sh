@@ -62,6 +62,12 @@ for stream in /dev/stdout /dev/./stdout /dev/stderr /dev/fd/1 /dev/fd/2 /dev/fd/
   "$PROGRAM" solve --table "$stream" 2>&1 3>&1 | cmp - foxgeese.table
 done
 
+# A stream needn't be standard output, and what it already holds is kept.
+"$PROGRAM" solve --table /dev/fd/3 3>&1 > /dev/null | cmp - foxgeese.table
+echo hello > log
+"$PROGRAM" solve --table /dev/fd/3 3>> log
+echo hello | cat - foxgeese.table | cmp - log
+
 # A game goes on unchanged if its table is solved again, or wiped, while it waits for a move.
 python3 - <<'END'
 import os, subprocess
