@@ -68,6 +68,48 @@ echo hello > log
 "$PROGRAM" solve --table /dev/fd/3 3>> log
 echo hello | cat - foxgeese.table | cmp - log
 
+# That goes for each kind of stream, by each of its names.
+python3 - <<'END'
+import os, subprocess
+table = open("foxgeese.table", "rb").read()
+def shell(line):
+    done = subprocess.run(["bash", "-o", "pipefail", "-c", line], capture_output=True, timeout=60)
+    return done.returncode, done.stdout, done.stderr, open("log", "rb").read()
+
+solve = '"$PROGRAM" solve --table'
+os.symlink("/dev/fd", "descriptors")
+os.symlink("/dev/stdout", "to_output")
+os.symlink("/dev/fd/3", "to_third")
+os.symlink("pipe", "to_pipe")
+names = [(1, "/dev/stdout"), (1, "to_output"), (2, "/dev/stderr")]
+for folder in ["/dev/fd", "/dev/./fd", "/proc/self/fd", "descriptors"]:
+    names += [(number, f"{folder}/{number}") for number in [1, 2, 3, 12]]
+
+lines = [f"{solve} {name} {number}>> log" for number, name in names]
+for number, name in names + [(3, "to_third")]:
+    lines.append(f"exec 8>&1; {solve} {name} 9>&1 >&8 {number}>&9 | cat >> log")
+lines += [f"timeout 30 cat pipe >> log & {solve} {name} && wait" for name in ["pipe", "to_pipe"]]
+lines.append(f"{solve} >(cat >> log) && wait $!")
+for line in lines:
+    for held in [b"", b"hello\n", b"FOXGEES1"]:
+        open("log", "wb").write(held)
+        result = shell(line)
+        assert result == (0, b"", b"", held + table), (line, held, result[:3])
+
+# What can't take a table is named, and no file is harmed.
+for name, rest in [
+    ("/dev/fd/3", "3< log"),
+    ("/dev/stdin", "< log"),
+    ("to_third", "3>> log"),
+    ("/dev/fd/3", "3>&1 > /dev/null | true"),
+    ("/dev/stdout", "| true"),
+    ("/dev/stdout", "> /dev/full"),
+    ("/dev/zero", ""),
+]:
+    code, printed, said, log = shell(f"echo hello > log; {solve} {name} {rest}")
+    assert (code, printed, log) == (1, b"", b"hello\n") and name in said.decode(), (name, rest, said)
+END
+
 # A game goes on unchanged if its table is solved again, or wiped, while it waits for a move.
 python3 - <<'END'
 import os, subprocess
