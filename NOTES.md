@@ -39,8 +39,7 @@ only be found by `check`.
   on. Nothing is said when a lost game passes the limit.
 - Any placing of one fox and up to six geese is a position, even if no game could reach it.
 - `solve` replaces whatever file is at the table's path.
-- `solve` can save to /dev/null, or to a stream such as /dev/stdout, /dev/stderr or /dev/fd/3. Other
-  devices are denied. A stream gets the table alone, and no summary is printed.
+- `solve` can save to /dev/null. Other devices are denied.
 - If the table's file is overwritten or can't be read during a game, the game goes on without a
   word, by a table that's solved again in memory.
 - A record may be empty, may begin with a byte-order mark, and may have any bytes in its comments.

@@ -16,6 +16,7 @@ import ./review
 import ./saved_table { SavedTable }
 import ./session
 import ./solver
+import ./stream
 import ./table_file
 
 // Solves a small game of fox and geese, judges its positions, and plays it against you.
@@ -92,8 +93,8 @@ fn run(command: Command, path: Path) -> u8 {
 }
 
 fn solve(path: Path) {
-  // A device may be where we print, and a summary there would spoil the table.
-  if save(path, add => solver.solve_in_pieces(add)) is :device { return }
+  // A stream may be where we print, and a summary there would spoil the table.
+  if save(path, add => solver.solve_in_pieces(add)) is :stream { return }
 
   size = table_file.file_size.with_commas()
   Console.print("Solved {position_count.with_commas()} positions, and saved them in {size} bytes.")
@@ -190,23 +191,32 @@ fn check(path: Path) {
   Console.print("  drawn          {tally.draws.with_commas().pad_start(9)}")
 }
 
-type Destination = file | device
+type Destination = file | stream
 
 // Saves the packed verdicts that `fill` passes to its argument.
 fn save(path: Path, fill: fn(fn([u8]) fails io.Error) fails io.Error) -> Destination {
   {
+    if stream.is_at(path) {
+      stream.send(path, whole_table(fill))
+      return :stream
+    }
+
     io.save_with(path, add => table_file.write(add, fill)) catch io.Error { reason: :invalid, .. } {
-      // A device, such as /dev/stdout, can only be saved to all at once.
-      var bytes = List<u8>()
-      table_file.write(piece => bytes.extend(piece), fill)
-      io.save(path, bytes)
-      return :device
+      // A device, as at a link to /dev/null, can only be saved to all at once.
+      io.save(path, whole_table(fill))
+      return :stream
     }
   } catch e {
     fail Stop { exit_code: failed, message: "{e}" }
   }
 
   :file
+}
+
+fn whole_table(fill: fn(fn([u8]) fails io.Error) fails io.Error) -> List<u8> {
+  var bytes = List<u8>()
+  table_file.write(piece => bytes.extend(piece), fill)
+  bytes
 }
 
 // Words the ways in which reading a table can fail.

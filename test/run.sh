@@ -81,12 +81,12 @@ os.symlink("/dev/fd", "descriptors")
 os.symlink("/dev/stdout", "to_output")
 os.symlink("/dev/fd/3", "to_third")
 os.symlink("pipe", "to_pipe")
-names = [(1, "/dev/stdout"), (1, "to_output"), (2, "/dev/stderr")]
+names = [(1, "/dev/stdout"), (1, "to_output"), (2, "/dev/stderr"), (3, "to_third")]
 for folder in ["/dev/fd", "/dev/./fd", "/proc/self/fd", "descriptors"]:
     names += [(number, f"{folder}/{number}") for number in [1, 2, 3, 12]]
 
-lines = [f"{solve} {name} {number}>> log" for number, name in names]
-for number, name in names + [(3, "to_third")]:
+lines = [f"{solve} {name} {number}{how} log" for number, name in names for how in [">>", "<>"]]
+for number, name in names:
     lines.append(f"exec 8>&1; {solve} {name} 9>&1 >&8 {number}>&9 | cat >> log")
 lines += [f"timeout 30 cat pipe >> log & {solve} {name} && wait" for name in ["pipe", "to_pipe"]]
 lines.append(f"{solve} >(cat >> log) && wait $!")
@@ -96,15 +96,19 @@ for line in lines:
         result = shell(line)
         assert result == (0, b"", b"", held + table), (line, held, result[:3])
 
+for number, name in names:
+    assert shell(f"{solve} {name} {number}> /dev/null")[:3] == (0, b"", b""), name
+
 # What can't take a table is named, and no file is harmed.
 for name, rest in [
     ("/dev/fd/3", "3< log"),
     ("/dev/stdin", "< log"),
-    ("to_third", "3>> log"),
+    ("/dev/fd/3", "3< <(echo hello)"),
+    ("/dev/stdin", "< <(echo hello)"),
     ("/dev/fd/3", "3>&1 > /dev/null | true"),
     ("/dev/stdout", "| true"),
     ("/dev/stdout", "> /dev/full"),
-    ("/dev/zero", ""),
+    ("/dev/full", ""),
 ]:
     code, printed, said, log = shell(f"echo hello > log; {solve} {name} {rest}")
     assert (code, printed, log) == (1, b"", b"hello\n") and name in said.decode(), (name, rest, said)
