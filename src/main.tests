@@ -9,12 +9,13 @@ import ./verdicts
 
 fn with_tool(scene: fn()) { scenarios.run(main, autostart: false, scene) }
 
+const solved = CommandResult {
+  stdout: "Solved 9,502,550 positions, and saved them in 2,375,650 bytes.\n",
+}
+
 fn with_table(scene: fn()) {
   with_tool(() => {
-    expect run_command("solve") == CommandResult {
-      stdout: "Solved 9,502,550 positions, and saved them in 2,375,650 bytes.\n",
-    }
-
+    expect run_command("solve") == solved
     scene()
   })
 }
@@ -593,6 +594,29 @@ test "no command believes a table with any wrong verdict under a new checksum" (
       1,
       "the verdict at address {at} is wrong. Run `foxgeese solve` to make a new table.",
     )
+  })
+}
+
+fn not_replaced(name: Str) -> CommandResult {
+  refusal(1, "\"{name}\": it isn't a table. Remove it, or choose another name with --table.")
+}
+
+test "solve leaves a game's record alone, and mends a table that's cut short" with scenarios {
+  with_tool(() => {
+    monday = "# Monday\n...../.G.../...../GG.../GFGG.:geese\nb4-a3\nb1xb3\n"
+    write_file("monday.txt", monday)
+    result = run_command("solve --table monday.txt")
+    expect read_file_bytes("monday.txt") == copy monday.bytes
+    expect result == not_replaced("monday.txt")
+
+    write_file("cut.table", "FOXGEES1UUUU")
+    expect run_command("solve --table cut.table") == solved
+    expect run_command("check --table cut.table") == printed("""
+      All 9,502,550 verdicts are right.
+        the fox wins   2,648,203
+        the geese win  2,436,032
+        drawn          4,418,315
+      """)
   })
 }
 
