@@ -620,6 +620,55 @@ test "solve leaves a game's record alone, and mends a table that's cut short" wi
   })
 }
 
+// A file that begins more or less as a table does.
+data Lookalike { shared_bytes: SharedBytes, rest: List<u8> }
+type SharedBytes = Int where 0 <= it <= 8
+
+fn Lookalike.bytes(self) -> List<u8> { concat(["FOXGEES1"[..@shared_bytes], @rest]) }
+
+fn Lookalike.is_expendable(self) -> Bool { @bytes().is_empty() or @bytes().starts_with("FOXGEES") }
+
+// How a command comes to the table's file.
+data Route { is_named: Bool, links: Links }
+type Links = Int where 0 <= it <= 2
+
+fn Route.name(self) -> Str {
+  if @is_named { "mine" } else { "foxgeese.table" }
+}
+
+fn Route.option(self) -> Str {
+  if @is_named { " --table mine" } else { "" }
+}
+
+// Makes the links, and returns the name that they lead to.
+fn Route.lay(self) -> Text {
+  var end: Path = if @is_named { "mine" } else { "foxgeese.table" }
+  for _ in 0..@links {
+    next: Path = "{end}.target"
+    main_host().run_function(() => file_details.make_symlink(next, end))
+    end = next
+  }
+
+  end.display()
+}
+
+test "solve replaces a file just if it's empty or was a table, however it's reached" (
+  file: Lookalike,
+  route: Route,
+) with scenarios {
+  set_time_limit(120s)
+  with_tool(() => {
+    path = route.lay()
+    write_file(path, file.bytes())
+    result = run_command("solve{route.option()}")
+    if file.is_expendable() {
+      expect result == solved and read_file_bytes(path)?.size == table_file.file_size
+    } else {
+      expect result == not_replaced(route.name()) and read_file_bytes(path) == file.bytes()
+    }
+  })
+}
+
 // This stands in for the solve command, so that each of the many runs needn't solve the game.
 fn save_blank_table() -> u8 {
   blank = List.filled(verdicts.packed_size, u8(0))
