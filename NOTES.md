@@ -21,7 +21,7 @@
    same numbers, and none by the oracle.
 10. No game is called a draw for its length before I've made my N moves and the oracle has replied.
 11. Without `--limit`, no game is called a draw for its length.
-12. `play` never writes over anything that I wrote.
+12. Neither `play` nor `solve` writes over anything that I wrote, other than a table.
 13. A record gets the same review whether its lines end in LF, CRLF or CR.
 
 The owner allows one exception: a table that's forged on purpose to keep the right checksum need
@@ -38,7 +38,7 @@ only be found by `check`.
 - `--limit` changes none of the oracle's moves or taunts. If my Nth move loses, it gloats and plays
   on. Nothing is said when a lost game passes the limit.
 - Any placing of one fox and up to six geese is a position, even if no game could reach it.
-- `solve` replaces whatever file is at the table's path.
+- `solve` refuses a file that it can't read, since it can't tell that it's a table.
 - `solve` can save to /dev/null. Other devices are denied.
 - If the table's file is overwritten or can't be read during a game, the game goes on without a
   word, by a table that's solved again in memory.

@@ -10,6 +10,7 @@ import ./history { History }
 import ./judge
 import ./lines { Finder }
 import ./notation
+import ./occupant
 import ./record
 import ./recorder { Recorder }
 import ./review
@@ -201,16 +202,33 @@ fn save(path: Path, fill: fn(fn([u8]) fails io.Error) fails io.Error) -> Destina
       return :stream
     }
 
-    io.save_with(path, add => table_file.write(add, fill)) catch io.Error { reason: :invalid, .. } {
+    refuse_other_file(path)
+    io.save_with(path, add => {
+      table_file.write(add, fill)
+
+      // The person may have saved something there meanwhile.
+      refuse_other_file(path)
+    }) catch io.Error { reason: :invalid, .. } {
       // A device, as at a link to /dev/null, can only be saved to all at once.
       io.save(path, whole_table(fill))
       return :stream
     }
-  } catch e {
+  } catch io.Error(e) {
     fail Stop { exit_code: failed, message: "{e}" }
   }
 
   :file
+}
+
+fn refuse_other_file(path: Path) {
+  reason = match occupant.at(path) {
+    :other_file => "it isn't a table"
+    :unreadable_file => "it can't be read, so it may not be a table"
+    :nothing | :old_table | :stream | :folder_or_device => return
+  }
+
+  advice = "Remove it, or choose another name with --table."
+  fail Stop { exit_code: failed, message: "\"{path.display()}\": {reason}. {advice}" }
 }
 
 fn whole_table(fill: fn(fn([u8]) fails io.Error) fails io.Error) -> List<u8> {

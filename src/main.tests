@@ -5,6 +5,7 @@ import server/scenarios {
   CommandResult, HostProcess, becomes_true, check_all_or_nothing, main_host, power_loss, read_file,
   read_file_bytes, remove_file, run_command, set_disk_fault, start_command, write_file,
 }
+import system { FakeDisk }
 import ./verdicts
 
 fn with_tool(scene: fn()) { scenarios.run(main, autostart: false, scene) }
@@ -669,6 +670,17 @@ test "solve replaces a file just if it's empty or was a table, however it's reac
   })
 }
 
+test "solve leaves alone a file that appears while it works, or that it can't read"
+    with Fs, Disk, FileInfo, FileControl = FakeDisk.new() {
+  expect save("game", _ => io.save("game", "c4-c3")) fails Stop { exit_code: 1, .. }
+  expect io.read_text("game") == "c4-c3"
+
+  io.save("game", "FOXGEES1")
+  Disk.read_at_yielding.answer_next(:failed(:other))
+  expect save("game", _ => {}) fails Stop { exit_code: 1, .. }
+  expect io.read_text("game") == "FOXGEES1"
+}
+
 // This stands in for the solve command, so that each of the many runs needn't solve the game.
 fn save_blank_table() -> u8 {
   blank = List.filled(verdicts.packed_size, u8(0))
@@ -682,7 +694,7 @@ fn save_blank_table() -> u8 {
 test "whatever fails while a table is saved, the file is the old one or the new one"
     with scenarios {
   set_time_limit(120s)
-  scenarios.run(save_blank_table, autostart: false, files: [("foxgeese.table", "old")], () => {
+  scenarios.run(save_blank_table, autostart: false, files: [("foxgeese.table", "FOXGEES0")], () => {
     check_all_or_nothing("")
   })
 }

@@ -3,6 +3,9 @@
 import crc
 import ./verdicts { Table, packed_size }
 
+// Every version's signature begins with this.
+pub const family = "FOXGEES"
+
 // The last byte is a version. Raise it if the game's rules or the addresses change, since an older
 // table would then give wrong verdicts.
 const signature = "FOXGEES1"

@@ -114,6 +114,19 @@ for name, rest in [
     assert (code, printed, log) == (1, b"", b"hello\n") and name in said.decode(), (name, rest, said)
 END
 
+# A file that isn't a table isn't replaced, by any of its names, even while it's a descriptor's too.
+echo c4-c3 > mine
+ln -s mine soft
+ln mine hard
+for name in mine soft hard "$PWD/mine" /proc/self/cwd/mine; do
+  code=0
+  "$PROGRAM" solve --table "$name" < mine 3>> mine > summary 2> refusal || code=$?
+  test "$code" -eq 1
+  test ! -s summary
+  grep -qF "\"$name\": it isn't a table. Remove it" refusal
+  echo c4-c3 | cmp - "$name"
+done
+
 # A game goes on unchanged if its table is solved again, or wiped, while it waits for a move.
 python3 - <<'END'
 import os, subprocess
