@@ -681,6 +681,20 @@ test "solve leaves alone a file that appears while it works, or that it can't re
   expect io.read_text("game") == "FOXGEES1"
 }
 
+test "the advice for a table that's cut short, or too long, names that table" with scenarios {
+  with_table(() => {
+    advice = "Run `foxgeese solve --table cut.table` to make a new table."
+    write_file("cut.table", "FOXGEES1UUUU")
+    expect run_command("judge 5 --table cut.table")
+      == refusal(1, "it's the wrong size for a table. {advice}")
+
+    table = read_file_bytes("foxgeese.table") else panic("the table was saved")
+    write_file("cut.table", table + [0])
+    expect run_command("judge 5 --table cut.table")
+      == refusal(1, "\"cut.table\": it's too large. {advice}")
+  })
+}
+
 // This stands in for the solve command, so that each of the many runs needn't solve the game.
 fn save_blank_table() -> u8 {
   blank = List.filled(verdicts.packed_size, u8(0))
