@@ -627,7 +627,7 @@ type SharedBytes = Int where 0 <= it <= 8
 
 fn Lookalike.bytes(self) -> List<u8> { concat(["FOXGEES1"[..@shared_bytes], @rest]) }
 
-fn Lookalike.is_expendable(self) -> Bool { @bytes().is_empty() or @bytes().starts_with("FOXGEES") }
+fn is_expendable(bytes: [u8]) -> Bool { bytes.is_empty() or bytes.starts_with("FOXGEES") }
 
 // How a command comes to the table's file.
 data Route { is_named: Bool, links: Links }
@@ -662,7 +662,7 @@ test "solve replaces a file just if it's empty or was a table, however it's reac
     path = route.lay()
     write_file(path, file.bytes())
     result = run_command("solve{route.option()}")
-    if file.is_expendable() {
+    if is_expendable(file.bytes()) {
       expect result == solved and read_file_bytes(path)?.size == table_file.file_size
     } else {
       expect result == not_replaced(route.name()) and read_file_bytes(path) == file.bytes()
@@ -692,6 +692,47 @@ test "the advice for a table that's cut short, or too long, names that table" wi
     write_file("cut.table", table + [0])
     expect run_command("judge 5 --table cut.table")
       == refusal(1, "\"cut.table\": it's too large. {advice}")
+  })
+}
+
+table Reader | command: Str {
+  judge      | "judge 5"
+  play       | "play"
+  review     | "review -"
+  check      | "check"
+}
+
+type BadTable = missing | short(Lookalike) | padded(Lookalike, is_too_long: Bool)
+
+test "solving is advised just where it would mend the table, and then it does" (
+  bad: BadTable,
+  route: Route,
+  reader: Reader,
+) with scenarios {
+  set_time_limit(120s)
+  with_tool(() => {
+    path = route.lay()
+    var is_mendable = true
+    if bad is :short(file) | :padded(file, _) {
+      var bytes = file.bytes()
+      if bad is :padded(_, is_too_long) {
+        bytes.grow_to(table_file.file_size + if is_too_long { 1 } else { 0 }, 'U')
+      }
+
+      write_file(path, bytes)
+      is_mendable = is_expendable(bytes)
+    }
+
+    command = "{reader.command}{route.option()}"
+    result = run_command(command)
+    expect result.exit_code == 1 and result.stdout == "" and result.stderr.lines().size == 1
+    if is_mendable {
+      expect result.stderr.split('`').get(1) == "foxgeese solve{route.option()}"
+      expect run_command("solve{route.option()}") == solved
+      expect run_command(command).exit_code == 0
+    } else {
+      expect not result.stderr.contains("solve")
+    }
   })
 }
 

@@ -127,6 +127,44 @@ for name in mine soft hard "$PWD/mine" /proc/self/cwd/mine; do
   echo c4-c3 | cmp - "$name"
 done
 
+# The advice for a bad table mends it when it's pasted into a shell, whatever the table is called.
+python3 - <<'END'
+import os, subprocess
+os.makedirs("advised/bin")
+os.chdir("advised")
+os.symlink(os.environ["PROGRAM"], "bin/foxgeese")
+os.environ["PATH"] = os.path.abspath("bin") + ":" + os.environ["PATH"]
+def run(*command):
+    return subprocess.run(command, stdin=subprocess.DEVNULL, capture_output=True, timeout=60)
+
+signs = [bytes([byte]) for byte in range(1, 128) if not chr(byte).isalnum() and byte not in b"./"]
+signs += [b"\xff", b"\xc3", "\xe9".encode(), "\x85".encode(), "\u202e".encode(), b"\\n", b"%s"]
+names = [sign + b"1" + sign for sign in signs] + [b"~", b"*", b"$HOME", b"{a,b}", b"-\t", b"--"]
+for name in names + [b"".join(signs), b"a\n\n", b"\n"]:
+    judge = ["foxgeese", "judge", "5", b"--table=" + name]
+    for shell in ["sh", "bash"]:
+        open(name, "wb").write(b"FOXGEES1UUUU")
+        said = run(*judge).stderr.decode()
+        assert said.replace("\n", "").isprintable(), said
+        advice = said.partition("Run `")[2].rpartition("` to make a new table.")[0]
+        assert run(shell, "-c", advice).returncode == 0 and run(*judge).returncode == 0, said
+        os.remove(name)
+assert os.listdir() == ["bin"]
+
+# There's no advice to solve where that wouldn't help.
+open("cut", "wb").write(b"FOXGEES1UUUU")
+os.symlink("/dev/null", "to_null")
+for command in ["judge 5", "play", "review /dev/null", "check"]:
+    for table in [
+        "<(cat cut)", "<(cat ../forged)", "<(cat ../long)", "/dev/stdin < cut", "/dev/fd/3 3< cut",
+        "/dev/fd/63", "/proc/self/fd/63", "../pipe & cat cut > ../pipe; wait $!",
+        "/dev/null", "to_null", "/dev/zero", ".", "cut/table", "../mine",
+    ]:
+        done = run("bash", "-c", f"foxgeese {command} --table {table}")
+        assert done.returncode == 1 and done.stderr.startswith(b"foxgeese: "), done
+        assert b"solve" not in done.stderr, done
+END
+
 # A game goes on unchanged if its table is solved again, or wiped, while it waits for a move.
 python3 - <<'END'
 import os, subprocess
