@@ -23,6 +23,7 @@
 11. Without `--limit`, no game is called a draw for its length.
 12. Neither `play` nor `solve` writes over anything that I wrote, other than a table.
 13. A record gets the same review whether its lines end in LF, CRLF or CR.
+14. If I'm advised to run `solve`, and that very command succeeds, my table is then accepted.
 
 The owner allows one exception: a table that's forged on purpose to keep the right checksum need
 only be found by `check`.
@@ -39,6 +40,10 @@ only be found by `check`.
   on. Nothing is said when a lost game passes the limit.
 - Any placing of one fox and up to six geese is a position, even if no game could reach it.
 - `solve` refuses a file that it can't read, since it can't tell that it's a table.
+- The advice to solve goes by what's at the table's path. It doesn't ask whether the folder exists or
+  whether I may write there, which `solve` then tells me. A device gets no such advice.
+- The advised command is for a POSIX shell. It has `--table=NAME` if the name begins with a dash, and
+  spells a name that can't be shown by `printf`.
 - `solve` can save to /dev/null. Other devices are denied.
 - If the table's file is overwritten or can't be read during a game, the game goes on without a
   word, by a table that's solved again in memory.

@@ -3,6 +3,7 @@ import cli
 import io
 import system
 import ./address { Address, position_count }
+import ./advice
 import ./audit { Audit }
 import ./board { Position, Side }
 import ./game { Game }
@@ -50,6 +51,9 @@ Options is cli.Cli { table as "-t --table FILE", command as "COMMAND" }
 // Ends the run with a message.
 data Stop { exit_code: u8, message: Text }
 
+// The table is missing or wrong.
+data BadTable { reason: Text }
+
 const failed: u8 = 1
 const bad_usage: u8 = 2
 
@@ -57,9 +61,23 @@ fn main() -> u8 {
   options =
     plain_judge(Env.args()) else (cli.read<Options>("foxgeese") catch e { return cli.report(e) })
   path: Path = options.table?.path() else "foxgeese.table"
-  run(options.command, path) catch stop {
-    io.report(stop.exit_code, "foxgeese: {system.unquoted_line(stop.message)}")
+  run(options.command, path) catch failure {
+    match failure {
+      Stop(stop) => io.report(stop.exit_code, "foxgeese: {system.unquoted_line(stop.message)}")
+      BadTable(bad) => report_bad_table(bad.reason, path, options.table?.text())
+    }
   }
+}
+
+fn report_bad_table(reason: Str, path: Path, name: Str?) -> u8 {
+  var message = "foxgeese: {reason}"
+  if occupant.would_solving_mend(path) {
+    message.add(". Run `{advice.solve_command(name)}` to make a new table.")
+  }
+
+  // `io.report` would escape a line break in the name, and so change the command.
+  io.print_error(message)
+  failed
 }
 
 // `judge POSITION` is the command that's run most, and the full parser adds a twentieth to its
@@ -182,7 +200,7 @@ fn check(path: Path) {
   tally = audit.finish() catch flaw {
     fail match flaw {
       :wrong_board(at) => panic("address {at} doesn't give its own board back")
-      :wrong_verdict(at) => needs_solving("the verdict at address {at} is wrong")
+      :wrong_verdict(at) => BadTable { reason: "the verdict at address {at} is wrong" }
     }
   }
 
@@ -227,8 +245,8 @@ fn refuse_other_file(path: Path) {
     :nothing | :old_table | :stream | :folder_or_device => return
   }
 
-  advice = "Remove it, or choose another name with --table."
-  fail Stop { exit_code: failed, message: "\"{path.display()}\": {reason}. {advice}" }
+  remedy = "Remove it, or choose another name with --table."
+  fail Stop { exit_code: failed, message: "\"{path.display()}\": {reason}. {remedy}" }
 }
 
 fn whole_table(fill: fn(fn([u8]) fails io.Error) fails io.Error) -> List<u8> {
@@ -240,16 +258,12 @@ fn whole_table(fill: fn(fn([u8]) fails io.Error) fails io.Error) -> List<u8> {
 // Words the ways in which reading a table can fail.
 fn reading<T: Owned>(read_table: fn() -> T fails io.Error | table_file.Problem) -> T {
   read_table() catch failure {
-    fail match failure {
-      io.Error(e) if e.reason is :missing => needs_solving("{e}")
-      io.Error(e) => Stop { exit_code: failed, message: "{e}" }
-      table_file.Problem(problem) => needs_solving("{problem.message}")
+    match failure {
+      io.Error(e) if e.reason is :missing | :too_large => fail BadTable { reason: "{e}" }
+      io.Error(e) => fail Stop { exit_code: failed, message: "{e}" }
+      table_file.Problem(problem) => fail BadTable { reason: "{problem.message}" }
     }
   }
-}
-
-fn needs_solving(reason: Str) -> Stop {
-  Stop { exit_code: failed, message: "{reason}. Run `foxgeese solve` to make a new table." }
 }
 
 // Reads a position or an address.

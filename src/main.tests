@@ -524,13 +524,15 @@ test "a bad position or address is refused" with scenarios {
 }
 
 test "a table that's missing or cut short is refused" with scenarios {
-  advice = "Run `foxgeese solve` to make a new table."
+  remedy = "Run `foxgeese solve` to make a new table."
   with_tool(() => {
     expect run_command("judge 0")
-      == refusal(1, "\"foxgeese.table\": no such file or folder. {advice}")
+      == refusal(1, "\"foxgeese.table\": no such file or folder. {remedy}")
     write_file("short", "FOXGEES1")
-    expect run_command("judge 0 --table short")
-      == refusal(1, "it's the wrong size for a table. {advice}")
+    expect run_command("judge 0 --table short") == refusal(
+      1,
+      "it's the wrong size for a table. Run `foxgeese solve --table short` to make a new table.",
+    )
     for options in ["", "--table short", "--table ."] {
       expect run_command("review - {options}") == run_command("judge 0 {options}")
     }
@@ -683,15 +685,22 @@ test "solve leaves alone a file that appears while it works, or that it can't re
 
 test "the advice for a table that's cut short, or too long, names that table" with scenarios {
   with_table(() => {
-    advice = "Run `foxgeese solve --table cut.table` to make a new table."
+    remedy = "Run `foxgeese solve --table cut.table` to make a new table."
     write_file("cut.table", "FOXGEES1UUUU")
     expect run_command("judge 5 --table cut.table")
-      == refusal(1, "it's the wrong size for a table. {advice}")
+      == refusal(1, "it's the wrong size for a table. {remedy}")
 
     table = read_file_bytes("foxgeese.table") else panic("the table was saved")
     write_file("cut.table", table + [0])
     expect run_command("judge 5 --table cut.table")
-      == refusal(1, "\"cut.table\": it's too large. {advice}")
+      == refusal(1, "\"cut.table\": it's too large. {remedy}")
+  })
+}
+
+test "a file that solve would refuse gets no advice to solve" with scenarios {
+  with_tool(() => {
+    write_file("foxgeese.table", each("\0", "FOXGEE", "c4-c3\n"))
+    expect run_command("judge 5") == refusal(1, "it isn't a table from this version of the program")
   })
 }
 
@@ -702,10 +711,10 @@ table Reader | command: Str {
   check      | "check"
 }
 
-type BadTable = missing | short(Lookalike) | padded(Lookalike, is_too_long: Bool)
+type Damage = missing | short(Lookalike) | padded(Lookalike, is_too_long: Bool)
 
 test "solving is advised just where it would mend the table, and then it does" (
-  bad: BadTable,
+  damage: Damage,
   route: Route,
   reader: Reader,
 ) with scenarios {
@@ -713,9 +722,9 @@ test "solving is advised just where it would mend the table, and then it does" (
   with_tool(() => {
     path = route.lay()
     var is_mendable = true
-    if bad is :short(file) | :padded(file, _) {
+    if damage is :short(file) | :padded(file, _) {
       var bytes = file.bytes()
-      if bad is :padded(_, is_too_long) {
+      if damage is :padded(_, is_too_long) {
         bytes.grow_to(table_file.file_size + if is_too_long { 1 } else { 0 }, 'U')
       }
 

@@ -20,3 +20,8 @@ pub fn at(path: Path) -> Occupant {
   size = io.open(path).read_at(0, edit head) catch _ { return :unreadable_file }
   if size == 0 or head[..size] == family.bytes { :old_table } else { :other_file }
 }
+
+// Whether `solve` would leave a table there to be read. If that can't be told, it would fail too.
+pub fn would_solving_mend(path: Path) -> Bool {
+  (at(path) catch _ { return false }) is :nothing | :old_table
+}

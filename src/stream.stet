@@ -5,7 +5,9 @@ import io
 import system { Disk }
 
 pub fn is_at(path: Path) -> Bool {
-  target = io.stat(path) else return false
+  // A descriptor that isn't open can only be told by its name.
+  target = io.stat(path)
+    else return ["/dev/fd/", "/proc/self/fd/"].any(folder => path.display().starts_with(folder))
   if target.kind is :pipe { return true }
 
   // A descriptor looks like a link, but one that a save doesn't follow.
