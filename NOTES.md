@@ -1,11 +1,7 @@
 # Notes
 
 ## Open questions
-- Should `--limit` save a game that the oracle has gloated over? The ticket calls a game that's
-  "still undecided" a draw, but a draw after a gloat would break rule 3, which it doesn't name. So a
-  lost game goes on past the limit, to its end. The other way is to gloat only over a win that fits
-  in the limit. Then a move could lose the game without being a mistake in its review, so rule 4 or
-  rule 9 would have to change.
+None.
 
 ## Rules that must always hold
 1. Every board has an address of its own, and that address gives the same board back.
@@ -38,13 +34,16 @@ only be found by `check`.
 - A line that isn't a legal move costs no turn. `resign` and the end of input are the same as `quit`.
 - `--limit` changes none of the oracle's moves or taunts. If my Nth move loses, it gloats and plays
   on. Nothing is said when a lost game passes the limit.
+- If an option is repeated, only its last value is read.
+- A table that's piped to `play` on standard input uses up that input, so the game is left.
 - Any placing of one fox and up to six geese is a position, even if no game could reach it.
 - `solve` refuses a file that it can't read, since it can't tell that it's a table.
 - The advice to solve goes by what's at the table's path. It doesn't ask whether the folder exists or
   whether I may write there, which `solve` then tells me. A device gets no such advice.
-- The advised command is for a POSIX shell. It has `--table=NAME` if the name begins with a dash, and
-  spells a name that can't be shown by `printf`.
-- `solve` can save to /dev/null. Other devices are denied.
+- The advised command is for a POSIX shell. It has `--table=NAME` if the name begins with a dash,
+  and uses `printf` to spell a name that a terminal can't show.
+- `solve` can save to /dev/null, or to a terminal by its descriptor. Other devices are denied,
+  except in a development build. It waits for a named pipe to have a reader.
 - If the table's file is overwritten or can't be read during a game, the game goes on without a
   word, by a table that's solved again in memory.
 - A record may be empty, may begin with a byte-order mark, and may have any bytes in its comments.
