@@ -1,4 +1,5 @@
-// These tests run the real main on a simulated machine.
+// The tests of the command line, and the helpers of those in commands/, which has a file for each
+// subject. All of them run the real main on a simulated machine.
 import crc
 import file_details
 import server/scenarios {
@@ -8,48 +9,26 @@ import server/scenarios {
 import system { FakeDisk }
 import ./verdicts
 
-fn with_tool(scene: fn()) { scenarios.run(main, autostart: false, scene) }
+// A drawn position, which c3-c2 loses in two moves.
+pub const trap = "...../...../..G../G..../GFG.G:geese"
 
-const solved = CommandResult {
+pub fn with_tool(scene: fn()) { scenarios.run(main, autostart: false, scene) }
+
+pub const solved = CommandResult {
   stdout: "Solved 9,502,550 positions, and saved them in 2,375,650 bytes.\n",
 }
 
-fn with_table(scene: fn()) {
+pub fn with_table(scene: fn()) {
   with_tool(() => {
     expect run_command("solve") == solved
     scene()
   })
 }
 
-fn refusal(exit_code: Int, message: Str) -> CommandResult {
+pub fn printed(lines: Str) -> CommandResult { CommandResult { stdout: "{lines}\n" } }
+
+pub fn refusal(exit_code: Int, message: Str) -> CommandResult {
   CommandResult { exit_code, stderr: "foxgeese: {message}\n" }
-}
-
-test "judge gives a verdict for the position and each move, best first" with scenarios {
-  with_table(() => {
-    result = run_command("judge ...../...../..G../.F.../GG..G:geese")
-    expect result.exit_code == 0
-    expect result.stdout.lines()[11..] == [
-      "position  ...../...../..G../.F.../GG..G:geese",
-      "address   137211",
-      "verdict   a draw, with best play",
-      "",
-      "Moves for the geese:",
-      "  c3-d2  a draw",
-      "  c3-c2  the fox wins",
-    ]
-  })
-}
-
-test "judge takes an address, and says when a game is over" with scenarios {
-  with_table(() => {
-    expect run_command("judge 0").stdout.lines()[11..] == [
-      "position  ...../...../...../...../F....:geese",
-      "address   0",
-      "verdict   the fox wins, and the game is over",
-    ]
-    expect run_command("judge 9502549").stdout.contains("GGGGG/...FG/...../...../.....:fox")
-  })
 }
 
 test "the short way to read a judge command agrees with the full parser" with scenarios {
@@ -57,136 +36,6 @@ test "the short way to read a judge command agrees with the full parser" with sc
     for text in ["GGGGG/..G../...../...../..F..:fox", "GG/F", "/", "é/", "137211", "-1", "-t/"] {
       expect run_command("judge {text}") == run_command("--table foxgeese.table judge {text}")
     }
-  })
-}
-
-test "a game is lost, gloated over and reviewed" with scenarios {
-  with_table(() => {
-    from = "...../...../..G../.F.../GG..G:geese"
-    result = run_command("play --from {from} --seed 1", input: "c3-c2\n")
-    expect result.exit_code == 0 and result.stderr == ""
-    expect result.stdout.contains("You cannot escape.\"\nMove 1, c3-c2, lost the game.")
-    expect result.stdout.contains("The oracle plays b2xd2, and eats a goose.")
-    expect result.stdout.ends_with("To try again: play --as geese --from {from}\n")
-  })
-}
-
-test "the oracle opens against the fox, and the end of input leaves the game" with scenarios {
-  with_table(() => {
-    result = run_command("play --as fox --seed 7")
-    expect result.exit_code == 0 and result.stdout.count("The oracle plays") == 1
-    expect result.stdout.ends_with("Move 1> \nYou left the game.\n")
-    expect run_command("play --as fox --seed 7") == result
-  })
-}
-
-fn printed(lines: Str) -> CommandResult { CommandResult { stdout: "{lines}\n" } }
-
-test "a review gives both sides' mistakes, and only the last can have lost" with scenarios {
-  set_time_limit(120s)
-  with_table(() => {
-    write_file(
-      "game.txt",
-      "# From the opening\nc4-c3 c1-c2\nb5-b4 c2xc4  # the first goose goes\nb4-a3 c4-b4\n"
-        + "D5-D4\tb4c3\r\na3-a2 c3-d2\n\nd4-e3 d2-e2\ne5-d4 e2-e4\na2-a1 e4xc4",
-    )
-    expect run_command("review game.txt") == printed("""
-      Start: GGGGG/..G../...../...../..F..:geese, a draw, with best play.
-      Geese: Move 4, d5-d4, could have lost the game. a3-a2, a3-b2, a5-a4 or c5-d4 would have drawn.
-        The fox wins in 11: b4-b5 a3-a2 b5xd5 d4-e3 d5-d4 e3-e2 d4-c3 a5-a4 c3-d2 e2-e1 d2-c3 a4-a3 c3-d3 a2-a1 d3-e3 a3-b2 e3-d3 b2-b1 d3-e3 e5-d4 e3xc5
-        To try again: play --as geese --from G.GGG/.F.../G..../...../.....:geese
-      Fox: Move 4, b4-c3, threw away the win. b4-b5 would have won.
-        Missed a win in 11: b4-b5 a3-a2 b5xd5 d4-e3 d5-d4 e3-e2 d4-c3 a5-a4 c3-d2 e2-e1 d2-c3 a4-a3 c3-d3 a2-a1 d3-e3 a3-b2 e3-d3 b2-b1 d3-e3 e5-d4 e3xc5
-        To try again: play --as fox --from G.G.G/.F.G./G..../...../.....:fox
-      Geese: Move 7, e5-d4, lost the game. e5-e4 would have drawn.
-        The fox wins in 9: e2xe4 d4-c3 e4-e3 a2-a1 e3-d2 c3-b2 d2-c1 b2-b1 c1-b2 a5-b4 b2-c2 b4-a3 c2-b2 a3-a2 b2-c3 c5-b4 c3xa5
-        To try again: play --as geese --from G.G.G/...../....G/G...F/.....:geese
-      End: G.G../..F../...../...../G....:geese, the fox wins, and the game is over.
-      """)
-  })
-}
-
-test "a review starts from a position, and shows a win that's turned into a loss" with scenarios {
-  with_table(() => {
-    write_file(
-      "ending.txt",
-      "...../...../F.G../G.GG./G....:fox a3-b3 c2-c1 b3-b2 d2-e1 b2-b1 c3-c2 b1-b2\n",
-    )
-    expect run_command("review ending.txt") == printed("""
-      Start: ...../...../F.G../G.GG./G....:fox, a draw, with best play.
-      Fox: Move 2, b3-b2, could have lost the game. b3xd3 would have drawn.
-        The geese win in 2: c3-c2 b2-b1 d2-d1 b1-b2
-        To try again: play --as fox --from ...../...../.FG../G..G./G.G..:fox
-      Geese: Move 2, d2-e1, threw away the win. c3-c2 would have won.
-        Missed a win in 2: c3-c2 b2-b1 d2-d1 b1-b2
-        To try again: play --as geese --from ...../...../..G../GF.G./G.G..:geese
-      Geese: Move 3, c3-c2, could have lost the game. c3-b2 would have drawn.
-        The fox wins in 2: b1xd1 c2-c1 d1xb1
-        To try again: play --as geese --from ...../...../..G../G..../GFG.G:geese
-      Fox: Move 4, b1-b2, lost the game. b1xd1 would have won.
-        Missed a win in 2: b1xd1 c2-c1 d1xb1
-        The geese win at once.
-        To try again: play --as fox --from ...../...../...../G.G../GFG.G:fox
-      End: ...../...../...../GFG../G.G.G:geese, the geese win, and the game is over.
-      """)
-  })
-}
-
-test "the review of an unfinished game ends with its winning line, if it has one" with scenarios {
-  with_table(() => {
-    expect run_command("review -", input: "F.G.G/.G.../....G/..GG./.....:geese\n") == printed("""
-      Start: F.G.G/.G.../....G/..GG./.....:geese, the geese win, with best play.
-      No mistakes.
-      End: F.G.G/.G.../....G/..GG./.....:geese, the geese win, with best play.
-        The geese win in 13: b4-a3 a5-a4 a3-a2 a4-a3 a2-a1 a3-a2 c2-c1 a2-b2 d2-d1 b2-b1 e3-d2 b1-b2 d2-e1 b2-b1 c5-b4 b1-b2 b4-a3 b2-b1 a3-a2 b1-b2 e5-d4 b2-b1 d4-c3 b1-b2 c3-c2 b2-b1
-      """)
-    expect run_command("review -", input: "") == printed("""
-      Start: GGGGG/..G../...../...../..F..:geese, a draw, with best play.
-      No mistakes.
-      End: GGGGG/..G../...../...../..F..:geese, a draw, with best play.
-      """)
-    expect run_command("review -", input: "F..../...../...../...../GGGGG:fox\n") == printed("""
-      Start: F..../...../...../...../GGGGG:fox, the geese win, with best play.
-      No mistakes.
-      End: F..../...../...../...../GGGGG:fox, the geese win, with best play.
-        The geese win at once, whatever the fox plays.
-      """)
-    expect run_command("review -", input: "F..../...../...../...../GGGGG:geese") == printed("""
-      Start: F..../...../...../...../GGGGG:geese, the geese win, and the game is over.
-      No mistakes.
-      End: F..../...../...../...../GGGGG:geese, the geese win, and the game is over.
-      """)
-  })
-}
-
-test "a record that's bad or unreadable is reported before a missing table" with scenarios {
-  with_tool(() => {
-    write_file("bad.txt", "# A goose goes sideways\nc4-c3 c1-c2\nc3-d3 c2-c3\nnonsense\n")
-    expect run_command("review bad.txt") == refusal(
-      2,
-      "line 3: c3-d3 isn't legal. The geese can play c3-b2, c3-d2, a5-a4, a5-b4, b5-b4, "
-        + "c5-b4, c5-c4, c5-d4, d5-d4, e5-d4 or e5-e4.",
-    )
-    expect run_command("review lost.txt") == refusal(1, "\"lost.txt\": no such file or folder")
-  })
-}
-
-const trap = "...../...../..G../G..../GFG.G:geese"
-
-test "a record's lines may end in a bare CR" with scenarios {
-  with_table(() => {
-    expect run_command("review -", "# game\r{trap}\rc3-c2 # too bold\rb1xd1\r") == printed("""
-      Start: ...../...../..G../G..../GFG.G:geese, a draw, with best play.
-      Geese: Move 1, c3-c2, lost the game. c3-b2 would have drawn.
-        The fox wins in 2: b1xd1 c2-c1 d1xb1
-        To try again: play --as geese --from ...../...../..G../G..../GFG.G:geese
-      End: ...../...../...../G.G../G..FG:geese, the fox wins, with best play.
-        The fox wins in 1: c2-c1 d1xb1
-      """)
-
-    result = run_command("review -", "# one\rc4-c3\r\nc1-c2\n\r# five\r\nc3-d3\rnonsense\n")
-    expect result.exit_code == 2 and result.stdout == ""
-    expect result.stderr.starts_with("foxgeese: line 6: c3-d3 isn't legal.")
   })
 }
 
@@ -393,122 +242,6 @@ fn edit_in_place(path: Path, contents: [u8]) {
     file = io.open_to_write(path)
     file.write_at(0, contents)
     file.resize(contents.size)
-  })
-}
-
-fn greeting(person: Side) -> Text {
-  """
-    You are the {person.name}.
-    Pieces move one step along a line, and geese only move down the board.
-    The fox may also jump a goose in a straight line, and eats it.
-    The fox wins by eating its way down to three geese, and loses if it can't move.
-    When the geese can't move, they win if five or six are left, and draw with four.
-    Type a move such as c4-c3, or: moves, help, quit.
-
-    """
-}
-
-fn board_of(rows: Str) -> Text { notation.drawing(notation.parse_position("{rows}:geese")) }
-
-test "only the person's legal moves count toward the limit" with scenarios {
-  with_table(() => {
-    command = "play --as fox --from ...G./...../G..../...../.FGGG:geese --limit 2"
-    expect run_command(command, "pass\nb1xb3\n\nmoves\na1-e4\nb3-c3\nc3-b2\n") == printed("""
-      {greeting(:fox)}
-      The oracle plays a3-b2.
-      {board_of("...G./...../...../.G.../.FGGG")}
-      Move 1> Type a move such as c4-c3, or: moves, help, quit.
-      Move 1>{" "}
-      The oracle plays d5-d4.
-      {board_of("...../...G./.F.../...../..GGG")}
-      Move 2> Move 2> You can play b3-b2, b3-a3, b3-c3 or b3-b4.
-      Move 2> That isn't legal. You can play b3-b2, b3-a3, b3-c3 or b3-b4.
-      Move 2>{" "}
-      The oracle plays d4-e3.
-      {board_of("...../...../..F.G/...../..GGG")}
-      Game over: a draw. The move limit has been reached.
-      You made no mistakes.
-      """)
-  })
-}
-
-test "a game that's won on the last move of its limit is a win" with scenarios {
-  with_table(() => {
-    rows = "...../.G.../...../.G..G/GFGG."
-    expect run_command("play --as geese --from {rows}:geese --limit 1", "b4-b3\n") == printed("""
-      {greeting(:geese)}
-      {board_of(rows)}
-      Move 1>{" "}
-      {board_of("...../...../.G.../.G..G/GFGG.")}
-      Game over: the geese win. The fox is trapped.
-      You made no mistakes.
-      """)
-  })
-}
-
-test "a win that's too slow for the limit is a draw, and no mistake" with scenarios {
-  with_table(() => {
-    rows = "...../.G.../...../.G.../GFGGG"
-    command = "play --as geese --from {rows}:geese --limit 1 --seed 7"
-    expect run_command(command, "b4-a3\n") == printed("""
-      {greeting(:geese)}
-      {board_of(rows)}
-      Move 1>{" "}
-      The oracle plays b1xb3, and eats a goose.
-      {board_of("...../...../GF.../...../G.GGG")}
-      Game over: a draw. The move limit has been reached.
-      You made no mistakes.
-      """)
-  })
-}
-
-test "a called game lists its mistakes, and is reviewed as unfinished" with scenarios {
-  with_table(() => {
-    rows = "...../.G.../...../GG.../GFGG."
-    command = "play --as geese --from {rows}:geese --limit 1 --record short.txt"
-    expect run_command(command, "b4-a3\n") == printed("""
-      {greeting(:geese)}
-      {board_of(rows)}
-      Move 1>{" "}
-      The oracle plays b1xb3, and eats a goose.
-      {board_of("...../...../GF.../G..../G.GG.")}
-      Game over: a draw. The move limit has been reached.
-
-      Move 1, b4-a3, threw away the win. b4-b3 or b4-c3 would have won.
-      To try again: play --as geese --from {rows}:geese
-      """)
-    expect read_file("short.txt") == "{rows}:geese\nb4-a3\nb1xb3\n"
-    expect run_command("review short.txt") == printed("""
-      Start: {rows}:geese, the geese win, with best play.
-      Geese: Move 1, b4-a3, threw away the win. b4-b3 or b4-c3 would have won.
-        Missed a win in 1: b4-b3
-        To try again: play --as geese --from {rows}:geese
-      End: ...../...../GF.../G..../G.GG.:geese, a draw, with best play.
-      """)
-  })
-}
-
-test "a limit is a whole number from 1 to 99" with scenarios {
-  with_table(() => {
-    for value in ["0", "100", "-1", "1.5", "ten", "99999999999999999999", ""] {
-      result = run_command("play --record game --limit {value}")
-      expect result.exit_code == 2 and result.stdout == "" and result.stderr.contains("--limit")
-      expect read_file("game") is none and run_command("play --limit {value}") == result
-    }
-
-    expect run_command("play --seed 1 --limit 99") == run_command("play --seed 1")
-    for command in ["--help", "play --help"] {
-      expect run_command(command).stdout.contains("--limit")
-    }
-  })
-}
-
-test "the limit is no escape from a gloat" with scenarios {
-  with_table(() => {
-    input = "c3-c2\nc2-c1\n"
-    result = run_command("play --from {trap} --seed 1 --limit 1", input)
-    expect result.stdout.contains("Game over: the fox wins.")
-    expect result == run_command("play --from {trap} --seed 1", input)
   })
 }
 
