@@ -22,6 +22,8 @@ pub fn with_table(scene: fn()) {
 
 pub fn printed(lines: Str) -> CommandResult { CommandResult { stdout: "{lines}\n" } }
 
+pub fn board_of(rows: Str) -> Text { notation.drawing(notation.parse_position("{rows}:geese")) }
+
 pub fn refusal(exit_code: Int, message: Str) -> CommandResult {
   CommandResult { exit_code, stderr: "foxgeese: {message}\n" }
 }
@@ -31,6 +33,14 @@ test "the short way to read a judge command agrees with the full parser" with sc
     for text in ["GGGGG/..G../...../...../..F..:fox", "GG/F", "/", "é/", "137211", "-1", "-t/"] {
       expect run_command("judge {text}") == run_command("--table foxgeese.table judge {text}")
     }
+  })
+}
+
+test "of a repeated option, only the last value is read" with scenarios {
+  with_tool(() => {
+    expect run_command("solve -t 'my table'") == solved
+    result = run_command("judge 2818483 --table none --table 'my table'")
+    expect result.exit_code == 0 and result == run_command("judge 2818483 -t 'my table'")
   })
 }
 

@@ -102,6 +102,19 @@ test "the advice for a table that's cut short, or too long, names that table" wi
   })
 }
 
+test "the advice for an empty file quotes its name, and mends it" with scenarios {
+  with_tool(() => {
+    write_file("my table", "")
+    expect run_command("judge 5 --table 'my table'") == refusal(
+      1,
+      "it isn't a table from this version of the program. "
+        + "Run `foxgeese solve --table 'my table'` to make a new table.",
+    )
+    expect run_command("solve --table 'my table'") == solved
+    expect run_command("judge 5 --table 'my table'").exit_code == 0
+  })
+}
+
 test "a file that solve would refuse gets no advice to solve" with scenarios {
   with_tool(() => {
     write_file("foxgeese.table", each("\0", "FOXGEE", "c4-c3\n"))

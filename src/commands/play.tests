@@ -1,22 +1,17 @@
 // Playing a game, with or without a limit.
 import server/scenarios { read_file, run_command }
 import ../board { Side }
-import ../main { printed, trap, with_table }
-import ../notation
+import ../main { board_of, printed, trap, with_table }
 
-fn greeting(person: Side) -> Text {
+const help = """
+  Pieces move one step along a line, and geese only move down the board.
+  The fox may also jump a goose in a straight line, and eats it.
+  The fox wins by eating its way down to three geese, and loses if it can't move.
+  When the geese can't move, they win if five or six are left, and draw with four.
+  Type a move such as c4-c3, or: moves, help, quit.
   """
-    You are the {person.name}.
-    Pieces move one step along a line, and geese only move down the board.
-    The fox may also jump a goose in a straight line, and eats it.
-    The fox wins by eating its way down to three geese, and loses if it can't move.
-    When the geese can't move, they win if five or six are left, and draw with four.
-    Type a move such as c4-c3, or: moves, help, quit.
 
-    """
-}
-
-fn board_of(rows: Str) -> Text { notation.drawing(notation.parse_position("{rows}:geese")) }
+fn greeting(person: Side) -> Text { "You are the {person.name}.\n{help}\n" }
 
 test "a game is lost, gloated over and reviewed" with scenarios {
   with_table(() => {
@@ -35,6 +30,32 @@ test "the oracle opens against the fox, and the end of input leaves the game" wi
     expect result.exit_code == 0 and result.stdout.count("The oracle plays") == 1
     expect result.stdout.ends_with("Move 1> \nYou left the game.\n")
     expect run_command("play --as fox --seed 7") == result
+  })
+}
+
+test "a game that's lost from the start has its gloat at once, and can be resigned" with scenarios {
+  with_table(() => {
+    rows = "...../...../...../G.G../G..FG"
+    expect run_command("play --from {rows}:geese --seed 1", "help\nresign\n") == printed("""
+      {greeting(:geese)}
+      Oracle: "Do you hear that? It's the oven, warming up. You cannot escape."
+      You were lost before you made a move.
+
+      {board_of(rows)}
+      Move 1> {help}
+      Move 1> You left the game.
+      """)
+  })
+}
+
+test "a game that's over from the start has no prompt, and no list of mistakes" with scenarios {
+  with_table(() => {
+    rows = "...../...../...../G..../FGGG."
+    expect run_command("play --from {rows}:geese") == printed("""
+      {greeting(:geese)}
+      {board_of(rows)}
+      Game over: a draw. 4 geese have gone as far as they can.
+      """)
   })
 }
 

@@ -107,3 +107,11 @@ test "a record that's bad or unreadable is reported before a missing table" with
     expect run_command("review lost.txt") == refusal(1, "\"lost.txt\": no such file or folder")
   })
 }
+
+test "a move after the end of the game is refused" with scenarios {
+  with_table(() => {
+    write_file("late.txt", "\u{feff}...../G..../..G../GG.../FGG..:geese\na4-a3 # trapped\na1-a2\n")
+    expect run_command("review late.txt")
+      == refusal(2, "line 3: a1-a2 comes after the game is over")
+  })
+}
