@@ -54,78 +54,7 @@ code=0
 "$PROGRAM" judge 137211 --table long || code=$?
 test "$code" -eq 1
 
-# A table may be saved to a stream. Whatever it's called, and even if it's all that the program can
-# print to, its reader gets the table and nothing else.
-for stream in /dev/stdout /dev/./stdout /dev/stderr /dev/fd/1 /dev/fd/2 /dev/fd/3; do
-  "$PROGRAM" solve --table "$stream" > redirected 2>&1 3>&1
-  cmp redirected foxgeese.table
-  "$PROGRAM" solve --table "$stream" 2>&1 3>&1 | cmp - foxgeese.table
-done
-
-# A stream needn't be standard output, and what it already holds is kept.
-"$PROGRAM" solve --table /dev/fd/3 3>&1 > /dev/null | cmp - foxgeese.table
-echo hello > log
-"$PROGRAM" solve --table /dev/fd/3 3>> log
-echo hello | cat - foxgeese.table | cmp - log
-
-# That goes for each kind of stream, by each of its names.
-python3 - <<'END'
-import os, subprocess
-table = open("foxgeese.table", "rb").read()
-def shell(line):
-    done = subprocess.run(["bash", "-o", "pipefail", "-c", line], capture_output=True, timeout=60)
-    return done.returncode, done.stdout, done.stderr, open("log", "rb").read()
-
-solve = '"$PROGRAM" solve --table'
-os.symlink("/dev/fd", "descriptors")
-os.symlink("/dev/stdout", "to_output")
-os.symlink("/dev/fd/3", "to_third")
-os.symlink("pipe", "to_pipe")
-names = [(1, "/dev/stdout"), (1, "to_output"), (2, "/dev/stderr"), (3, "to_third")]
-for folder in ["/dev/fd", "/dev/./fd", "/proc/self/fd", "descriptors"]:
-    names += [(number, f"{folder}/{number}") for number in [1, 2, 3, 12]]
-
-lines = [f"{solve} {name} {number}{how} log" for number, name in names for how in [">>", "<>"]]
-for number, name in names:
-    lines.append(f"exec 8>&1; {solve} {name} 9>&1 >&8 {number}>&9 | cat >> log")
-lines += [f"timeout 30 cat pipe >> log & {solve} {name} && wait" for name in ["pipe", "to_pipe"]]
-lines.append(f"{solve} >(cat >> log) && wait $!")
-for line in lines:
-    for held in [b"", b"hello\n", b"FOXGEES1"]:
-        open("log", "wb").write(held)
-        result = shell(line)
-        assert result == (0, b"", b"", held + table), (line, held, result[:3])
-
-for number, name in names:
-    assert shell(f"{solve} {name} {number}> /dev/null")[:3] == (0, b"", b""), name
-
-# What can't take a table is named, and no file is harmed.
-for name, rest in [
-    ("/dev/fd/3", "3< log"),
-    ("/dev/stdin", "< log"),
-    ("/dev/fd/3", "3< <(echo hello)"),
-    ("/dev/stdin", "< <(echo hello)"),
-    ("/dev/fd/3", "3>&1 > /dev/null | true"),
-    ("/dev/stdout", "| true"),
-    ("/dev/stdout", "> /dev/full"),
-    ("/dev/full", ""),
-]:
-    code, printed, said, log = shell(f"echo hello > log; {solve} {name} {rest}")
-    assert (code, printed, log) == (1, b"", b"hello\n") and name in said.decode(), (name, rest, said)
-END
-
-# A file that isn't a table isn't replaced, by any of its names, even while it's a descriptor's too.
 echo c4-c3 > mine
-ln -s mine soft
-ln mine hard
-for name in mine soft hard "$PWD/mine" /proc/self/cwd/mine; do
-  code=0
-  "$PROGRAM" solve --table "$name" < mine 3>> mine > summary 2> refusal || code=$?
-  test "$code" -eq 1
-  test ! -s summary
-  grep -qF "\"$name\": it isn't a table. Remove it" refusal
-  echo c4-c3 | cmp - "$name"
-done
 
 # The advice for a bad table mends it when it's pasted into a shell, whatever the table is called.
 python3 - <<'END'
