@@ -1,6 +1,7 @@
 """What the scripts in this folder share. They run the built program, $PROGRAM, as `foxgeese`."""
 import os
 import subprocess
+import zlib
 from pathlib import Path
 
 TOP = Path.cwd()
@@ -44,3 +45,10 @@ def start(command):
     """Starts a program that the test will talk to."""
     pipe = subprocess.PIPE
     return subprocess.Popen(command, stdin=pipe, stdout=pipe, stderr=pipe, bufsize=0)
+
+
+def forged_table():
+    """Returns a table with a wrong verdict at address 0, and a checksum that's made to match."""
+    table = bytearray(TABLE.read_bytes()[:-4])
+    table[8] ^= 0b11
+    return table + zlib.crc32(table).to_bytes(4, "little")

@@ -16,99 +16,11 @@ All 9,502,550 verdicts are right.
   drawn          4,418,315
 END
 
-# A wrong verdict is found, even under a checksum that has been made to match.
-python3 - <<'END'
-import zlib
-table = bytearray(open("foxgeese.table", "rb").read()[:-4])
-table[8] ^= 0b11
-open("forged", "wb").write(table + zlib.crc32(table).to_bytes(4, "little"))
-END
-code=0
-"$PROGRAM" check --table forged 2> refusal || code=$?
-test "$code" -eq 1
-grep -qF 'the verdict at address 0 is wrong' refusal
-
-# A pipe is read by other code, which doesn't believe it either.
-for command in 'judge 0' play; do
-  code=0
-  cat forged | "$PROGRAM" $command --table /dev/stdin 2> refusal || code=$?
-  test "$code" -eq 1
-  grep -qF 'the table has wrong verdicts' refusal
-done
-
 printf 'c3-c2\n' | "$PROGRAM" play --from 137211 > game
 grep -qF 'Move 1, c3-c2, lost the game. c3-d2 would have drawn.' game
 grep -qF 'Game over: the fox wins.' game
 
-# A table may come through a pipe, and one that's too long is refused.
-"$PROGRAM" judge 137211 > judged
-mkfifo pipe
-cat foxgeese.table > pipe &
-"$PROGRAM" judge 137211 --table pipe | diff judged -
-wait
-cat foxgeese.table > pipe &
-printf 'c3-c2\n' | "$PROGRAM" play --from 137211 --table pipe | grep -qF 'Game over: the fox wins.'
-wait
-cat foxgeese.table judged > long
-code=0
-"$PROGRAM" judge 137211 --table long || code=$?
-test "$code" -eq 1
-
-echo c4-c3 > mine
-
-# The advice for a bad table mends it when it's pasted into a shell, whatever the table is called.
-python3 - <<'END'
-import os, subprocess
-os.makedirs("advised/bin")
-os.chdir("advised")
-os.symlink(os.environ["PROGRAM"], "bin/foxgeese")
-os.environ["PATH"] = os.path.abspath("bin") + ":" + os.environ["PATH"]
-def run(*command):
-    return subprocess.run(command, stdin=subprocess.DEVNULL, capture_output=True, timeout=60)
-
-signs = [bytes([byte]) for byte in range(1, 128) if not chr(byte).isalnum() and byte not in b"./"]
-signs += [b"\xff", b"\xc3", "\xe9".encode(), "\x85".encode(), "\u202e".encode(), b"\\n", b"%s"]
-names = [sign + b"1" + sign for sign in signs] + [b"~", b"*", b"$HOME", b"{a,b}", b"-\t", b"--"]
-for name in names + [b"".join(signs), b"a\n\n", b"\n"]:
-    judge = ["foxgeese", "judge", "5", b"--table=" + name]
-    for shell in ["sh", "bash"]:
-        open(name, "wb").write(b"FOXGEES1UUUU")
-        said = run(*judge).stderr.decode()
-        assert said.replace("\n", "").isprintable(), said
-        advice = said.partition("Run `")[2].rpartition("` to make a new table.")[0]
-        assert run(shell, "-c", advice).returncode == 0 and run(*judge).returncode == 0, said
-        os.remove(name)
-assert os.listdir() == ["bin"]
-
-# There's no advice to solve where that wouldn't help.
-open("cut", "wb").write(b"FOXGEES1UUUU")
-os.symlink("/dev/null", "to_null")
-for command in ["judge 5", "play", "review /dev/null", "check"]:
-    for table in [
-        "<(cat cut)", "<(cat ../forged)", "<(cat ../long)", "/dev/stdin < cut", "/dev/fd/3 3< cut",
-        "/dev/fd/63", "/proc/self/fd/63", "../pipe & cat cut > ../pipe; wait $!",
-        "/dev/null", "to_null", "/dev/zero", ".", "cut/table", "../mine",
-    ]:
-        done = run("bash", "-c", f"foxgeese {command} --table {table}")
-        assert done.returncode == 1 and done.stderr.startswith(b"foxgeese: "), done
-        assert b"solve" not in done.stderr, done
-END
-
-# A game goes on unchanged if its table is solved again, or wiped, while it waits for a move.
-python3 - <<'END'
-import os, subprocess
-program = os.environ["PROGRAM"]
-play = [program, "play", "--from", "137211", "--seed", "1"]
-expected = subprocess.run(play, input=b"c3-c2\n", capture_output=True, check=True).stdout
-for disturb in [[program, "solve"], ["cp", "/dev/null", "foxgeese.table"]]:
-    game = subprocess.Popen(play, stdin=subprocess.PIPE, stdout=subprocess.PIPE, bufsize=0)
-    greeting = game.stdout.read(1)
-    subprocess.run(disturb, check=True)
-    assert greeting + game.communicate(b"c3-c2\n")[0] == expected and game.returncode == 0
-END
-
 # A record that can't grow, even in the middle of a line, keeps its whole turns and spoils no game.
-"$PROGRAM" solve
 python3 - <<'END'
 import os, resource, subprocess
 start = "...../...../..G../G..../GFG.G:geese"
@@ -167,6 +79,7 @@ END
 
 # Whatever has the record's name is left alone, even a link that leads nowhere.
 ln -s nowhere dangling
+mkfifo pipe
 for taken in foxgeese.table dangling pipe . /dev/null /dev/stdout; do
   code=0
   "$PROGRAM" play --record "$taken" < /dev/null > game 2> refusal || code=$?
