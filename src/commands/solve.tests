@@ -1,4 +1,4 @@
-// Which files solve replaces.
+// Which files solve replaces. test/saving.py tries it on streams and devices.
 import server/scenarios { CommandResult, read_file_bytes, run_command, write_file }
 import ../main { printed, refusal, solved, with_tool }
 import ../table_file
