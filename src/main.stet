@@ -1,4 +1,4 @@
-// The command line, the terminal, and saving the table. saved_table.stet reads it.
+// The command line, each command's steps, and the messages and exit codes for their failures.
 import cli
 import io
 import system
@@ -11,14 +11,13 @@ import ./history { History }
 import ./judge
 import ./lines { Finder }
 import ./notation
-import ./occupant
 import ./record
 import ./recorder { Recorder }
 import ./review
 import ./saved_table { SavedTable }
+import ./saving
 import ./session
 import ./solver
-import ./stream
 import ./table_file
 
 // Solves a small game of fox and geese, judges its positions, and plays it against you.
@@ -48,8 +47,8 @@ Play is cli.Cli {
 
 Options is cli.Cli { table as "-t --table FILE", command as "COMMAND" }
 
-// Ends the run with a message.
-data Stop { exit_code: u8, message: Text }
+// A position, an address or a record that the person gave is wrong.
+data BadUsage { message: Text }
 
 // The table is missing or wrong.
 data BadTable { reason: Text }
@@ -63,15 +62,21 @@ fn main() -> u8 {
   path: Path = options.table?.path() else "foxgeese.table"
   run(options.command, path) catch failure {
     match failure {
-      Stop(stop) => io.report(stop.exit_code, "foxgeese: {system.unquoted_line(stop.message)}")
+      BadUsage(bad) => report(bad_usage, bad.message)
+      io.Error(e) => report(failed, "{e}")
+      saving.NotReplaced(refusal) => report(failed, refusal.message)
       BadTable(bad) => report_bad_table(bad.reason, path, options.table?.text())
     }
   }
 }
 
+fn report(exit_code: u8, message: Str) -> u8 {
+  io.report(exit_code, "foxgeese: {system.unquoted_line(message)}")
+}
+
 fn report_bad_table(reason: Str, path: Path, name: Str?) -> u8 {
   var message = "foxgeese: {reason}"
-  if occupant.would_solving_mend(path) {
+  if saving.would_mend(path) {
     message.add(". Run `{advice.solve_command(name)}` to make a new table.")
   }
 
@@ -97,12 +102,8 @@ fn run(command: Command, path: Path) -> u8 {
       position = if options.from is some(text) { read_position(text) } else { board.opening }
       seed = options.seed else u64(Random.below(1 << 62))
       saved = reading(() => SavedTable.open(path))
-      {
-        recorder = options.record.map(file => Recorder.create(file.path(), position))
-        return play(saved, position, options.side, seed, options.limit, recorder)
-      } catch io.Error(e) {
-        fail Stop { exit_code: failed, message: "{e}" }
-      }
+      recorder = options.record.map(file => Recorder.create(file.path(), position))
+      return play(saved, position, options.side, seed, options.limit, recorder)
     }
     :judge(text) => report_on(path, read_position(text))
     :review(file) => review_game(path, read_record(file))
@@ -112,8 +113,8 @@ fn run(command: Command, path: Path) -> u8 {
 }
 
 fn solve(path: Path) {
-  // A stream may be where we print, and a summary there would spoil the table.
-  if save(path, add => solver.solve_in_pieces(add)) is :stream { return }
+  // The table may have gone to where we print, and a summary there would spoil it.
+  if saving.save(path, add => solver.solve_in_pieces(add)) is :directly { return }
 
   size = table_file.file_size.with_commas()
   Console.print("Solved {position_count.with_commas()} positions, and saved them in {size} bytes.")
@@ -210,57 +211,12 @@ fn check(path: Path) {
   Console.print("  drawn          {tally.draws.with_commas().pad_start(9)}")
 }
 
-type Destination = file | stream
-
-// Saves the packed verdicts that `fill` passes to its argument.
-fn save(path: Path, fill: fn(fn([u8]) fails io.Error) fails io.Error) -> Destination {
-  {
-    if stream.is_at(path) {
-      stream.send(path, whole_table(fill))
-      return :stream
-    }
-
-    refuse_other_file(path)
-    io.save_with(path, add => {
-      table_file.write(add, fill)
-
-      // The person may have saved something there meanwhile.
-      refuse_other_file(path)
-    }) catch io.Error { reason: :invalid, .. } {
-      // A device, as at a link to /dev/null, can only be saved to all at once.
-      io.save(path, whole_table(fill))
-      return :stream
-    }
-  } catch io.Error(e) {
-    fail Stop { exit_code: failed, message: "{e}" }
-  }
-
-  :file
-}
-
-fn refuse_other_file(path: Path) {
-  reason = match occupant.at(path) {
-    :other_file => "it isn't a table"
-    :unreadable_file => "it can't be read, so it may not be a table"
-    :nothing | :old_table | :stream | :folder_or_device => return
-  }
-
-  remedy = "Remove it, or choose another name with --table."
-  fail Stop { exit_code: failed, message: "\"{path.display()}\": {reason}. {remedy}" }
-}
-
-fn whole_table(fill: fn(fn([u8]) fails io.Error) fails io.Error) -> List<u8> {
-  var bytes = List<u8>()
-  table_file.write(piece => bytes.extend(piece), fill)
-  bytes
-}
-
-// Words the ways in which reading a table can fail.
+// Tells a table that's missing or wrong, which solving may mend, from one that can't be read.
 fn reading<T: Owned>(read_table: fn() -> T fails io.Error | table_file.Problem) -> T {
   read_table() catch failure {
     match failure {
       io.Error(e) if e.reason is :missing | :too_large => fail BadTable { reason: "{e}" }
-      io.Error(e) => fail Stop { exit_code: failed, message: "{e}" }
+      io.Error(e) => fail e
       table_file.Problem(problem) => fail BadTable { reason: "{problem.message}" }
     }
   }
@@ -270,7 +226,7 @@ fn reading<T: Owned>(read_table: fn() -> T fails io.Error | table_file.Problem) 
 fn read_position(text: Str) -> Position {
   if text.is_empty() or not text.bytes.all(byte => byte.is_digit() or byte == '-') {
     return notation.parse_position(text) catch problem {
-      fail Stop { exit_code: bad_usage, message: "{problem.message}" }
+      fail BadUsage { message: "{problem.message}" }
     }
   }
 
@@ -278,7 +234,7 @@ fn read_position(text: Str) -> Position {
     return address.position_at(at)
   }
 
-  fail Stop { exit_code: bad_usage, message: "an address is from 0 to {position_count - 1}" }
+  fail BadUsage { message: "an address is from 0 to {position_count - 1}" }
 }
 
 fn read_record(file: cli.FileOrDash) -> History {
@@ -286,11 +242,8 @@ fn read_record(file: cli.FileOrDash) -> History {
     var parser = record.Parser.new()
     for piece in io.reader_or_stdin(file.path()) { parser.add(piece) }
     parser.finish()
-  } catch failure {
-    fail match failure {
-      io.Error(e) => Stop { exit_code: failed, message: "{e}" }
-      record.BadWord(bad) => Stop { exit_code: bad_usage, message: "line {bad.line}: {bad.reason}" }
-    }
+  } catch record.BadWord(bad) {
+    fail BadUsage { message: "line {bad.line}: {bad.reason}" }
   }
 }
 

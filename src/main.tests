@@ -1,8 +1,6 @@
 // The tests of the command line, and the helpers of those in commands/, which has a file for each
 // subject. All of them run the real main on a simulated machine.
-import system { FakeDisk }
-import server/scenarios { CommandResult, check_all_or_nothing, run_command }
-import ./verdicts
+import server/scenarios { CommandResult, run_command }
 
 // A drawn position, which c3-c2 loses in two moves.
 pub const trap = "...../...../..G../G..../GFG.G:geese"
@@ -59,34 +57,5 @@ test "check says just what it has tested" with scenarios {
   with_table(() => {
     expect run_command("check").stdout.lines()[0] == "All 9,502,550 verdicts are right."
     expect run_command("--help").stdout.contains("test every saved verdict against the rules")
-  })
-}
-
-test "solve leaves alone a file that appears while it works, or that it can't read"
-    with Fs, Disk, FileInfo, FileControl = FakeDisk.new() {
-  expect save("game", _ => io.save("game", "c4-c3")) fails Stop { exit_code: 1, .. }
-  expect io.read_text("game") == "c4-c3"
-
-  io.save("game", "FOXGEES1")
-  Disk.read_at_yielding.answer_next(:failed(:other))
-  expect save("game", _ => {}) fails Stop { exit_code: 1, .. }
-  expect io.read_text("game") == "FOXGEES1"
-}
-
-// This stands in for the solve command, so that each of the many runs needn't solve the game.
-fn save_blank_table() -> u8 {
-  blank = List.filled(verdicts.packed_size, u8(0))
-  _ = save("foxgeese.table", add => for piece in blank.chunks(16_384) { add(piece) }) catch stop {
-    return stop.exit_code
-  }
-
-  0
-}
-
-test "whatever fails while a table is saved, the file is the old one or the new one"
-    with scenarios {
-  set_time_limit(120s)
-  scenarios.run(save_blank_table, autostart: false, files: [("foxgeese.table", "FOXGEES0")], () => {
-    check_all_or_nothing("")
   })
 }
