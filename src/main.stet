@@ -152,15 +152,7 @@ fn play(
 
 fn keep_record(edit recorder: Recorder?, game: Game) {
   if edit recorder is some(open) {
-    open.update(game.moves) catch e {
-      reason: LogLine = if e.reason is :changed {
-        "\"{system.unquoted_line(e.path)}\": it has been changed, replaced or removed"
-      } else {
-        "{e}"
-      }
-
-      Log.line("foxgeese: {reason}. The rest of the game isn't recorded.")
-    }
+    open.update(game.moves) catch stopped { Log.line("foxgeese: {stopped}") }
   }
 }
 

@@ -1,5 +1,6 @@
 // Keeps a game's record in a file while it's played.
 import io
+import system
 import ./board { Position }
 import ./record
 import ./rules { Move }
@@ -12,6 +13,21 @@ pub type Recorder {
   saved: Text = "",
 }
 
+// Why the recording has stopped. The reason is `changed` if the record isn't as it was last saved.
+pub type Stopped { cause: io.Error }
+
+pub Stopped is Shown {
+  fn text(self) -> LogLine {
+    reason: LogLine = if @cause.reason is :changed {
+      "\"{system.unquoted_line(@cause.path)}\": it has been changed, replaced or removed"
+    } else {
+      "{@cause}"
+    }
+
+    "{reason}. The rest of the game isn't recorded."
+  }
+}
+
 // Fails if anything has this name already.
 pub fn Recorder.create(take path: Path, start: Position) -> Recorder {
   Recorder { file: io.create_new(path, replacing: none), path, start }
@@ -19,16 +35,15 @@ pub fn Recorder.create(take path: Path, start: Position) -> Recorder {
 
 pub fn Recorder.has_failed(self) -> Bool { @file is none }
 
-// Takes all of the game's moves so far, and saves what's new. It fails with `changed` if the record
-// isn't as it was last saved. Once it has failed, it does nothing, since a record with a gap would
-// be of another game.
+// Takes all of the game's moves so far, and saves what's new. Once it has failed, it does nothing,
+// since a record with a gap would be of another game.
 pub fn Recorder.update(edit self, moves: [Move]) {
   file = @file.take() else return
   text = record.text(@start, moves)
   @write(file, text) catch e {
     // If it were just dropped, the runtime could add a warning of its own.
     file.close() catch _ {}
-    fail e
+    fail Stopped { cause: e }
   }
 
   @file = file
