@@ -24,14 +24,14 @@ test "the slips are the moves at which a plain search changes its mind" {
     var game = Game.new(random_position(edit rng, 4 + rng.below(3), steps: 4), person)
     var expected = List<Int>()
     _ = game.play_oracle(table, edit rng)
-    while rng.choice(rules.moves(game.position)) is some(move) {
-      before = Model.of(game.position).search()
+    while rng.choice(rules.moves(game.position())) is some(move) {
+      before = Model.of(game.position()).search()
       game.play_person(table, move)
-      after = Model.of(game.position).search()
+      after = Model.of(game.position()).search()
       if after != before { expected.push(game.moves_made) }
       expect game.is_lost(table) == (after != :draw and after != rules.win_for(person))
       _ = game.play_oracle(table, edit rng)
-      expect Model.of(game.position).search() == after
+      expect Model.of(game.position()).search() == after
     }
 
     expect game.slips.map(slip => slip.number) == expected

@@ -1,4 +1,4 @@
-// The moves of a game, by both sides.
+// The moves of a game, by both sides, whether it's being played or has been read from a record.
 import ./board { Position, Side }
 import ./rules { Move }
 

@@ -6,7 +6,6 @@ import ./address { Address, position_count }
 import ./advice
 import ./audit { Audit }
 import ./board { Position, Side }
-import ./game { Game }
 import ./history { History }
 import ./judge
 import ./lines { Finder }
@@ -102,7 +101,7 @@ fn run(command: Command, path: Path) -> u8 {
       position = if options.from is some(text) { read_position(text) } else { board.opening }
       seed = options.seed else u64(Random.below(1 << 62))
       saved = reading(() => SavedTable.open(path))
-      recorder = options.record.map(file => Recorder.create(file.path(), position))
+      recorder = options.record.map(file => Recorder.create(file.path()))
       return play(saved, position, options.side, seed, options.limit, recorder)
     }
     :judge(text) => report_on(path, read_position(text))
@@ -135,7 +134,7 @@ fn play(
     // At each prompt, the oracle has gloated if the game is lost.
     invariant talk.is_up_to_date()
 
-    keep_record(edit recorder, talk.game)
+    keep_record(edit recorder, talk.game.history)
     io.write_stdout(text + talk.prompt())
     if input.read_line() is some(typed) {
       saved.fetch(talk.needs(typed))
@@ -145,14 +144,14 @@ fn play(
     }
   }
 
-  keep_record(edit recorder, talk.game)
+  keep_record(edit recorder, talk.game.history)
   io.write_stdout(text)
   if recorder?.has_failed() == true { failed } else { 0 }
 }
 
-fn keep_record(edit recorder: Recorder?, game: Game) {
+fn keep_record(edit recorder: Recorder?, history: History) {
   if edit recorder is some(open) {
-    open.update(game.moves) catch stopped { Log.line("foxgeese: {stopped}") }
+    open.update(history) catch stopped { Log.line("foxgeese: {stopped}") }
   }
 }
 

@@ -5,8 +5,9 @@ import ./notation { move_text, one_of }
 import ./rules { Move }
 
 // Puts the position and each move on a line of its own.
-pub fn text(start: Position, moves: [Move]) -> Text {
-  "{notation.position_text(start)}\n" + moves.map(move => "{move_text(move)}\n").join("")
+pub fn text(history: History) -> Text {
+  "{notation.position_text(history.start)}\n"
+    + history.moves.map(move => "{move_text(move)}\n").join("")
 }
 
 // What's wrong with a record's first bad word.

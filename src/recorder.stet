@@ -1,15 +1,13 @@
 // Keeps a game's record in a file while it's played.
 import io
 import system
-import ./board { Position }
+import ./history { History }
 import ./record
-import ./rules { Move }
 
 pub type Recorder {
   path: Path,
   // None once it has failed.
   file: io.File?,
-  start: Position,
   saved: Text = "",
 }
 
@@ -29,17 +27,17 @@ pub Stopped is Shown {
 }
 
 // Fails if anything has this name already.
-pub fn Recorder.create(take path: Path, start: Position) -> Recorder {
-  Recorder { file: io.create_new(path, replacing: none), path, start }
+pub fn Recorder.create(take path: Path) -> Recorder {
+  Recorder { file: io.create_new(path, replacing: none), path }
 }
 
 pub fn Recorder.has_failed(self) -> Bool { @file is none }
 
-// Takes all of the game's moves so far, and saves what's new. Once it has failed, it does nothing,
+// Takes the whole game so far, and saves what's new. Once it has failed, it does nothing,
 // since a record with a gap would be of another game.
-pub fn Recorder.update(edit self, moves: [Move]) {
+pub fn Recorder.update(edit self, history: History) {
   file = @file.take() else return
-  text = record.text(@start, moves)
+  text = record.text(history)
   @write(file, text) catch e {
     // If it were just dropped, the runtime could add a warning of its own.
     file.close() catch _ {}

@@ -46,13 +46,14 @@ pub spec fn is_lost_ever_after(slip: Slip, start: Position, moves: [Move]) -> Bo
 }
 
 // A game's review finds the slips that were noted as it was played, and none by the oracle.
-pub proof fn review_agrees_with_play(table: Table, game: Game, history: History) {
+pub proof fn review_agrees_with_play(table: Table, game: Game) {
   require is_right(table), table.knows_everything(), game.is_informed
-  require history.start == game.start, history.moves == game.moves
-  claim are_alike(find_slips(table, history), game.slips)
-  claim every slip in find_slips(table, history) { slip.position.turn == game.person }
 
-  a_game_has_one_list(find_slips(table, history), game.slips, history.start, history.moves)
+  spec found = find_slips(table, game.history)
+  claim are_alike(found, game.slips)
+  claim every slip in found { slip.position.turn == game.person }
+
+  a_game_has_one_list(found, game.slips, game.history.start, game.history.moves)
 }
 
 pub spec fn are_alike(a: [Slip], b: [Slip]) -> Bool {

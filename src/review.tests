@@ -20,10 +20,9 @@ test "the review of a recorded game has just the mistakes that play told of" {
   var finder = Finder.new(table), rng = random.new(8), mistakes_seen = 0
   for seed in 0..400 {
     person: Side = if seed % 2 == 0 { :fox } else { :geese }
-    start = random_start(edit rng)
-    var (talk, text) = session.start(table, start, person, u64(seed))
+    var (talk, text) = session.start(table, random_start(edit rng), person, u64(seed))
     while not talk.is_over {
-      move = rng.choice(rules.moves(talk.game.position)) else panic("the game is over")
+      move = rng.choice(rules.moves(talk.game.position())) else panic("the game is over")
       text = talk.answer(table, if rng.chance(0.05) { "quit" } else { move_text(move) })
     }
 
@@ -31,7 +30,7 @@ test "the review of a recorded game has just the mistakes that play told of" {
     (_, farewell) = text.cut_text("Game over")
     told = mistakes_in(farewell else text)
     var parser = record.Parser.new()
-    parser.add(record.text(start, talk.game.moves))
+    parser.add(record.text(talk.game.history))
     label = if person is :fox { "Fox" } else { "Geese" }
     expect mistakes_in(report(edit finder, parser.finish())) == told.map(line => "{label}: {line}")
     mistakes_seen += told.size

@@ -33,9 +33,9 @@ pub type Session {
   claim if @is_informed { @game.is_informed }
 
   // Once the oracle has gloated, the game is lost, and can only end in the oracle's win.
-  claim if @is_informed and @has_gloated { is_lost_for(@game.position, @game.person) }
-  claim if @is_informed and @has_gloated and not rules.can_move(@game.position) {
-    rules.final_verdict(@game.position) == rules.win_for(@game.person.opponent)
+  claim if @is_informed and @has_gloated { is_lost_for(@game.position(), @game.person) }
+  claim if @is_informed and @has_gloated and not rules.can_move(@game.position()) {
+    rules.final_verdict(@game.position()) == rules.win_for(@game.person.opponent)
   }
 
   // A gloat is never taken back, and nobody changes sides.
@@ -48,8 +48,8 @@ pub type Session {
 // The oracle has said and done all that it should. It has gloated if the game is lost, and unless
 // the game is over, the person has a move to make. Only a gloat lets that move be past the limit.
 pub spec fn Session.is_up_to_date(self) -> Bool {
-  (not @is_informed or @has_gloated == is_lost_for(@game.position, @game.person))
-    and (@is_over or (@game.position.turn == @game.person and rules.can_move(@game.position)))
+  (not @is_informed or @has_gloated == is_lost_for(@game.position(), @game.person))
+    and (@is_over or (@game.position().turn == @game.person and rules.can_move(@game.position())))
     and (@is_over
       or @has_gloated
       or if @limit is some(limit) { @game.moves_made < limit } else { true })
@@ -59,7 +59,7 @@ pub spec fn Session.is_up_to_date(self) -> Bool {
 pub spec fn Session.is_drawn_by_limit(self) -> Bool {
   @limit is some(limit)
     and @game.moves_made == limit
-    and rules.can_move(@game.position)
+    and rules.can_move(@game.position())
     and not @has_gloated
 }
 
@@ -82,9 +82,9 @@ pub fn start(
 ) -> (Session, Text) {
   proved require can_respond(table, position, person)
   claim result.0.is_up_to_date() and result.0.is_informed == is_right(table)
-  claim result.0.game.person == person and result.0.game.start == position
+  claim result.0.game.person == person and result.0.game.history.start == position
   claim result.0.limit == limit and result.0.game.moves_made == 0
-  claim result.0.is_over == not rules.can_move(result.0.game.position)
+  claim result.0.is_over == not rules.can_move(result.0.game.position())
   claim Session.call_draw never called
   claim if is_right(table) { result.0.has_gloated == is_lost_for(position, person) }
   claim taunts.gloat.calls.size == Int(result.0.has_gloated) and taunts.needle never called
@@ -110,14 +110,14 @@ pub fn Session.needs(self, line: [u8]) -> List<Position> {
     if table.knows_all(result) { @can_answer(table, line) }
   }
 
-  now = @game.position
+  now = @game.position()
   move = notation.parse_move(line) else return []
   if not rules.is_legal(now, move) { return [] }
   oracle.needs(rules.after(now, move)) + rules.next_positions(now) + [now]
 }
 
 pub spec fn Session.can_answer(self, table: Table, line: [u8]) -> Bool {
-  now = @game.position
+  now = @game.position()
   move = notation.parse_move(line) else return true
   if not rules.is_legal(now, move) { return true }
   table.knows(now) and table.knows_moves(now) and oracle.can_choose(table, rules.after(now, move))
@@ -140,22 +140,23 @@ pub fn Session.answer(edit self, table: Table, line: [u8]) -> Text {
   // The only move that's made for the person is the one that they typed.
   claim before Game.play_person(_, _, move) { notation.parse_move(line) == move }
   claim Game.play_person.calls.size <= 1
-  claim if notation.parse_move(line) is some(move) and rules.is_legal(old @game.position, move) {
+  claim if notation.parse_move(line) is some(move) and rules.is_legal(old @game.position(), move) {
     @game.moves_made == old @game.moves_made + 1
-      and @is_over == (not rules.can_move(@game.position) or @is_drawn_by_limit())
+      and @is_over == (not rules.can_move(@game.position()) or @is_drawn_by_limit())
   } else {
     @game == old @game and @is_over == is_farewell(line)
   }
 
   // The limit's draw is announced just when a move has ended a game that could have gone on.
-  claim Session.call_draw.calls.size
-    == Int(@game.moves_made > old @game.moves_made and @is_over and rules.can_move(@game.position))
+  claim Session.call_draw.calls.size == Int(
+    @game.moves_made > old @game.moves_made and @is_over and rules.can_move(@game.position())
+  )
 
   // If it gloats now, this line is the move that lost, and that's the last slip.
   claim if @is_informed and @has_gloated and not old @has_gloated {
     @game.slips.last() is some(slip)
       and notation.parse_move(line) == slip.move
-      and (slip.number, slip.position) == (old @game.moves_made + 1, old @game.position)
+      and (slip.number, slip.position) == (old @game.moves_made + 1, old @game.position())
   }
 
   // No reply, not even to a line that isn't a move, has a taunt out of turn.
@@ -174,7 +175,10 @@ pub fn Session.answer(edit self, table: Table, line: [u8]) -> Text {
     else => {
       move =
         notation.parse_move(line) else return "Type a move such as c4-c3, or: moves, help, quit.\n"
-      if not rules.is_legal(@game.position, move) { return "That isn't legal. {@legal_moves()}\n" }
+      if not rules.is_legal(@game.position(), move) {
+        return "That isn't legal. {@legal_moves()}\n"
+      }
+
       @game.play_person(table, move)
       "\n{@respond(table)}"
     }
@@ -192,15 +196,15 @@ pub fn Session.leave(edit self) -> Text {
 
 // Says all that there is to say before the person's next move.
 fn Session.respond(edit self, table: Table) -> Text {
-  proved require can_respond(table, @game.position, @game.person)
+  proved require can_respond(table, @game.position(), @game.person)
   proved require not @is_over, not @is_informed or is_right(table)
   proved require if @limit is some(limit) { @has_gloated or @game.moves_made <= limit }
   claim @is_up_to_date() and @is_informed == old @is_informed
-  claim @is_over == (not rules.can_move(@game.position) or @is_drawn_by_limit())
+  claim @is_over == (not rules.can_move(@game.position()) or @is_drawn_by_limit())
   claim Session.call_draw.calls.size == Int(@is_drawn_by_limit())
-  claim @game.slips == old @game.slips and @game.start == old @game.start
+  claim @game.slips == old @game.slips and @game.history.start == old @game.history.start
   claim if @is_informed {
-    @has_gloated == is_lost_for(old @game.position, @game.person)
+    @has_gloated == is_lost_for(old @game.position(), @game.person)
   }
 
   // The gloat is spoken just once, and comes first, with the blame right after it.
@@ -232,10 +236,10 @@ fn Session.respond(edit self, table: Table) -> Text {
     )
   }
 
-  text.add("{notation.drawing(@game.position)}\n")
-  if rules.outcome(@game.position) is some(outcome) {
+  text.add("{notation.drawing(@game.position())}\n")
+  if rules.outcome(@game.position()) is some(outcome) {
     @is_over = true
-    text.add("Game over: {notation.verdict_text(outcome)}. {ending(@game.position)}\n")
+    text.add("Game over: {notation.verdict_text(outcome)}. {ending(@game.position())}\n")
     if outcome == rules.win_for(side) { text.add(spoken(taunts.last_word(side))) }
     text.add(@review())
   } else if was_gloating {
@@ -251,17 +255,17 @@ fn Session.respond(edit self, table: Table) -> Text {
 fn Session.call_draw(edit self) -> Text {
   // There's a limit, the person has made all of its moves, and the oracle has replied.
   proved require @limit is some(limit) and @game.moves_made >= limit
-  proved require @game.position.turn == @game.person
+  proved require @game.position().turn == @game.person
 
   // The draw overturns neither a finished game's result nor a gloat.
-  proved require rules.can_move(@game.position), not @has_gloated
+  proved require rules.can_move(@game.position()), not @has_gloated
 
   @is_over = true
   "Game over: a draw. The move limit has been reached.\n{@review()}"
 }
 
 fn Session.blame(self) -> Text {
-  proved require not @is_informed or is_lost_for(@game.position, @game.person)
+  proved require not @is_informed or is_lost_for(@game.position(), @game.person)
 
   // It blames the move that led from a game that wasn't lost to one that was, if there was one.
   claim if @is_informed {
@@ -270,7 +274,7 @@ fn Session.blame(self) -> Text {
         and not is_lost_for(slip.position, @game.person)
         and is_lost_for(rules.after(slip.position, slip.move), @game.person)
     } else {
-      is_lost_for(@game.start, @game.person)
+      is_lost_for(@game.history.start, @game.person)
     }
   }
 
@@ -292,7 +296,7 @@ fn Session.review(self) -> Text {
   text
 }
 
-fn Session.legal_moves(self) -> Text { "You can play {one_of(rules.moves(@game.position))}." }
+fn Session.legal_moves(self) -> Text { "You can play {one_of(rules.moves(@game.position()))}." }
 
 // Says why a finished game is over.
 fn ending(position: Position) -> Text {

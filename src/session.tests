@@ -35,8 +35,8 @@ test "it gloats as soon as the game is lost, blames the right move, and then win
     expect text.contains("You were lost before you made a move.") == is_lost
 
     while not session.is_over {
-      move = rng.choice(rules.moves(session.game.position)) else panic("the game is over")
-      loses = not is_lost and table.verdict(rules.after(session.game.position, move)) == loss
+      move = rng.choice(rules.moves(session.game.position())) else panic("the game is over")
+      loses = not is_lost and table.verdict(rules.after(session.game.position(), move)) == loss
       number += 1
       text = session.answer(table, move_text(move))
       is_lost = is_lost or loses
@@ -48,7 +48,7 @@ test "it gloats as soon as the game is lost, blames the right move, and then win
       }
     }
 
-    expect (rules.outcome(session.game.position) == loss) == is_lost
+    expect (rules.outcome(session.game.position()) == loss) == is_lost
     expect text.contains("Game over: {notation.verdict_text(loss)}.") == is_lost
   }
 
@@ -76,7 +76,7 @@ test "a win that's thrown away is only pointed out afterwards" {
 test "a line that isn't a legal move changes nothing" {
   table = solver.solve()
   var (session, _) = start(table, parse_position("...../...../..G../.F.../GG..G:geese"), :geese, 1)
-  before = session.game.position
+  before = session.game.position()
   expect session.answer(table, "") == ""
   expect session.answer(table, " Moves") == "You can play c3-c2 or c3-d2.\n"
   expect session.answer(table, "help") == "{help}\n"
@@ -85,7 +85,9 @@ test "a line that isn't a legal move changes nothing" {
   }
 
   expect session.answer(table, [0xff, 0xfe, 0, 27]).starts_with("Type a move")
-  expect session.game.position == before and session.prompt() == "Move 1> " and not session.is_over
+  expect session.game.position() == before
+    and session.prompt() == "Move 1> "
+    and not session.is_over
 }
 
 const called_mark = "Game over: a draw. The move limit has been reached.\n"
@@ -104,12 +106,12 @@ test "a limit changes nothing until it's reached, and then draws a game that isn
     expect text == plain_text and limited.is_over == plain.is_over
 
     while not limited.is_over {
-      move = rng.choice(rules.moves(plain.game.position)) else panic("the game is over")
+      move = rng.choice(rules.moves(plain.game.position())) else panic("the game is over")
       number += 1
       text = limited.answer(table, move_text(move))
       plain_text = plain.answer(table, move_text(move))
       has_gloated = has_gloated or text.contains(gloat_mark)
-      if number == limit and not plain.is_over and table.verdict(plain.game.position) != loss {
+      if number == limit and not plain.is_over and table.verdict(plain.game.position()) != loss {
         mistakes = plain.leave().replace("You left the game.\n", "")
         expect text == plain_text + called_mark + mistakes and limited.is_over
         called += 1
@@ -119,7 +121,7 @@ test "a limit changes nothing until it's reached, and then draws a game that isn
       }
     }
 
-    expect has_gloated == (rules.outcome(limited.game.position) == loss)
+    expect has_gloated == (rules.outcome(limited.game.position()) == loss)
     played_on += Int(number > limit)
   }
 
@@ -138,12 +140,12 @@ test "a win in N can be won within a limit of N, even if it comes with the oracl
 
     var (session, text) = start(table, position, person, u64(seed), win.length)
     while not session.is_over {
-      line = finder.line(session.game.position) else panic("the win is kept")
+      line = finder.line(session.game.position()) else panic("the win is kept")
       text = session.answer(table, move_text(line.moves[0]))
     }
 
     expect text.contains("Game over: {notation.verdict_text(rules.win_for(person))}.")
-    won_on_reply += Int(session.game.position.turn == person)
+    won_on_reply += Int(session.game.position().turn == person)
   }
 
   expect won_on_reply > 10
