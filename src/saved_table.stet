@@ -1,4 +1,8 @@
-// Reads the table's file, and checks all of it every time. Only a review holds it in memory.
+// Reads the table's file, all of which has to pass `table_file.Checker` each time that it's opened.
+//
+// It's read in pieces where it can be, since that's faster than finding memory for it. The whole
+// table is held in memory for a review, if it comes through a pipe, and if it has to be solved
+// again during a game.
 import crc
 import io
 import ./address { Address }
@@ -15,17 +19,7 @@ const buffer_size = 16_384
 pub fn scan(path: Path, visit: fn([u8], Size)) {
   claim if succeeds { Checker.finish returned _ }
 
-  file = io.open(path)
-  var checker = Checker.new()
-  if is_ordinary(file) {
-    each_piece(file, piece => checker.add(piece, visit))
-  } else {
-    for piece in file.read_all(max_bytes: file_size).chunks(buffer_size) {
-      checker.add(piece, visit)
-    }
-  }
-
-  checker.finish()
+  check_in_pieces(io.open(path), buffer_size, visit, _ => {})
 }
 
 // Checks the whole file, and keeps the verdicts of these positions.
@@ -44,7 +38,7 @@ pub fn read_whole(path: Path) -> Table {
     any table_file.decode(_) returned table { table == result }
   }
 
-  table_file.decode(io.open(path).read_all(max_bytes: file_size))
+  load(io.open(path))
 }
 
 // During a game, the file is read again a page at a time.
@@ -61,23 +55,13 @@ pub type SavedTable {
   claim @table is :excerpt(_) or @table.knows_everything()
 
 pub fn SavedTable.open(path: Path) -> SavedTable {
-  claim if succeeds { Checker.finish returned _ or table_file.decode returned _ }
+  claim if succeeds { Checker.finish returned _ }
 
   file = io.open(path)
-  if not is_ordinary(file) {
-    table = table_file.decode(file.read_all(max_bytes: file_size))
-    return SavedTable { file, checksums: [], table }
-  }
+  if not can_read_in_place(file) { return SavedTable { table: load(file), checksums: [], file } }
 
-  var checker = Checker.new(), checksums: List<u32> = [0]
-  each_piece(file, piece => {
-    for page in piece.chunks(page_size) {
-      checker.add(page, (_, _) => {})
-      checksums.push(checker.checksum)
-    }
-  })
-
-  checker.finish()
+  var checksums: List<u32> = [0]
+  check_in_pieces(file, page_size, (_, _) => {}, checksum => checksums.push(checksum))
   SavedTable { file, checksums, table: :excerpt(Excerpt.of([])) }
 }
 
@@ -141,13 +125,28 @@ pub spec fn is_read_from(table: Table, contents: [u8]) -> Bool {
   }
 }
 
-// Anything else, such as a pipe, is read whole.
-fn is_ordinary(file: io.File) -> Bool {
-  stat = file.stat()
-  stat.kind is :file and stat.size == file_size
+// Calls `visit` as `scan` does, and after each piece gives `note` the checksum so far.
+fn check_in_pieces(file: io.File, piece_size: Int, visit: fn([u8], Size), note: fn(u32)) {
+  require piece_size > 0, buffer_size % piece_size == 0
+  claim if succeeds { Checker.finish returned _ }
+
+  var checker = Checker.new()
+  each_read(file, bytes => {
+    for piece in bytes.chunks(piece_size) {
+      checker.add(piece, visit)
+      note(checker.checksum)
+    }
+  })
+
+  checker.finish()
 }
 
-fn each_piece(file: io.File, visit: fn([u8])) {
+fn load(file: io.File) -> Table { table_file.decode(read_at_once(file)) }
+
+// Passes the file's bytes to `visit`, in order.
+fn each_read(file: io.File, visit: fn([u8])) {
+  if not can_read_in_place(file) { return visit(read_at_once(file)) }
+
   var buffer = [u8(0); buffer_size]
   for at in 0..file_size by buffer_size {
     wanted = min(buffer_size, file_size - at)
@@ -156,3 +155,12 @@ fn each_piece(file: io.File, visit: fn([u8])) {
     if size < wanted { return }
   }
 }
+
+// A pipe can only be read once. A file of another size is read as a pipe is, and refused as one is.
+fn can_read_in_place(file: io.File) -> Bool {
+  stat = file.stat()
+  stat.kind is :file and stat.size == file_size
+}
+
+// Fails with `too_large` if there's more than a table.
+fn read_at_once(file: io.File) -> List<u8> { file.read_all(max_bytes: file_size) }

@@ -55,27 +55,10 @@ pub spec fn is_believable(bytes: [u8]) -> Bool {
   is_intact(bytes) and bytes.load_le32(checksum_at) == right_checksum
 }
 
-pub fn decode(bytes: [u8]) -> Table {
-  claim succeeds == is_believable(bytes)
-  claim if succeeds { result.knows_everything() }
-  claim if succeeds {
-    result is :whole(packed) and packed == bytes[packed_at..checksum_at]
-  }
-
-  claim never panics
-
-  if not bytes.starts_with(signature) { fail Problem.not_a_table }
-  if bytes.size != file_size { fail Problem.wrong_size }
-  if bytes.load_le32(checksum_at) != crc.crc32(0, bytes[..checksum_at]) { fail Problem.damaged }
-  table = Table.from_packed(bytes[packed_at..checksum_at]) else fail Problem.damaged
-  if bytes.load_le32(checksum_at) != right_checksum { fail Problem.wrong_verdicts }
-  table
-}
-
-// Checks a file as `decode` does, but as its pieces are read, in order.
+// The one test of a table's file. It takes the file in pieces of any size, in order.
 pub type Checker {
   at: Size = 0,
-  // The signature and the checksum, as the file has them.
+  // The signature, and all that follows the verdicts, as the file has them.
   head: List<u8> = [],
   tail: List<u8> = [],
   // Of the bytes so far, apart from the tail.
@@ -83,7 +66,7 @@ pub type Checker {
   is_complete: Bool = true,
   pub readonly seen: ProofOnly<List<u8>> = proof_only([]),
 }
-  claim @at == @seen.size and @at <= file_size
+  claim @at == @seen.size
   claim @head == @seen[..min(@at, packed_at)] and @tail == @seen[min(@at, checksum_at)..]
   claim @checksum == crc.crc32(0, @seen[..min(@at, checksum_at)])
   claim @is_complete
@@ -98,7 +81,6 @@ pub fn Checker.new() -> Checker {
 // Takes the next piece, and passes any verdicts in it to `visit`, with the number of packed bytes
 // before them. They mustn't be believed until `finish` has succeeded.
 pub fn Checker.add(edit self, piece: [u8], visit: fn([u8], Size)) {
-  require @at + piece.size <= file_size
   claim @seen == old @seen + piece
 
   start = (packed_at - @at).clamp(0, piece.size)
@@ -125,4 +107,20 @@ pub fn Checker.finish(self) {
   if @at != file_size { fail Problem.wrong_size }
   if @tail.load_le32(0) != @checksum or not @is_complete { fail Problem.damaged }
   if @checksum != right_checksum { fail Problem.wrong_verdicts }
+}
+
+// Checks a file that's all in memory, and keeps every verdict.
+pub fn decode(bytes: [u8]) -> Table {
+  claim succeeds == is_believable(bytes)
+  claim if succeeds { result.knows_everything() }
+  claim if succeeds {
+    result is :whole(packed) and packed == bytes[packed_at..checksum_at]
+  }
+
+  claim never panics
+
+  var checker = Checker.new()
+  checker.add(bytes, (_, _) => {})
+  checker.finish()
+  :whole(copy bytes[packed_at..checksum_at])
 }

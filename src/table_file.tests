@@ -58,7 +58,7 @@ test "a file with a changed bit, or of another size, is refused" {
   expect_refusal(concat(["FOXGEES2", bytes[8..]]), :not_a_table)
   expect_refusal(bytes[..8], :wrong_size)
   expect_refusal(bytes[..file_size - 1], :wrong_size)
-  expect decode(bytes + [0]) fails :wrong_size
+  expect_refusal(bytes + [0], :wrong_size)
 }
 
 test "a table with a gap in it is refused, even if its checksum is right" {
