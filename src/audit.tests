@@ -1,4 +1,5 @@
 import random
+import ../test/forgery { forge }
 import ../test/plain_audit { checked_verdict }
 import ./solver
 import ./verdicts { Table, packed_size }
@@ -7,13 +8,6 @@ fn audit_in_pieces(packed: [u8], piece_size: Int) -> Tally {
   var audit = Audit.new()
   for piece in packed.chunks(piece_size) { audit.add(piece) }
   audit.finish()
-}
-
-// Changes the verdict at this address to one of the other two.
-fn forge(edit packed: [u8], at: Address, is_next: Bool) {
-  shift = 2 * (at % 4)
-  code = (packed[at / 4] >> shift) & 0b11
-  packed[at / 4] ^= (code ^ ((code + u8(is_next)) % 3 + 1)) << shift
 }
 
 // The plain audit goes up the addresses, and all that a position leads to is below it. So the first

@@ -6,13 +6,16 @@ import ../src/audit { Audit, Flaw }
 import ../src/blocks { ring_size }
 import ../src/board { max_geese }
 import ../src/solver
+import ./forgery { forge }
 
 fn main() {
   sound = solver.packed_verdicts()
   places = places_to_forge()
   parallel.each_index(places.size, i => {
     at = places[i]
-    flaw = flaw_in(forged(sound, at, is_next: i % 2 == 0))
+    var packed = copy sound
+    forge(edit packed, at, is_next: i % 2 == 0)
+    flaw = flaw_in(packed)
     if flaw != some(Flaw.wrong_verdict(at)) { panic("the audit missed the forgery at {at}") }
   })
 }
@@ -31,15 +34,6 @@ fn places_to_forge() -> List<Address> {
   }
 
   places
-}
-
-// Changes the verdict at this address to one of the other two.
-fn forged(sound: [u8], at: Address, is_next: Bool) -> List<u8> {
-  var packed = sound.list()
-  shift = 2 * (at % 4)
-  code = (packed[at / 4] >> shift) & 0b11
-  packed[at / 4] ^= (code ^ ((code + u8(is_next)) % 3 + 1)) << shift
-  packed
 }
 
 fn flaw_in(packed: [u8]) -> Flaw? {

@@ -1,24 +1,20 @@
 // How the commands refuse a table that's missing, damaged or wrong, and when they advise solving.
 import crc
 import server/scenarios { read_file_bytes, run_command, write_file }
+import ../../test/forgery { forge }
 import ../address { Address }
 import ../main { refusal, solved, with_table, with_tool }
 import ../notation
-import ../solver
 import ../table_file
-import ../verdicts
 import ./table_files { Lookalike, Route, is_expendable }
 
 const wrong_table =
   refusal(1, "the table has wrong verdicts. Run `foxgeese solve` to make a new table.")
 
-type Code = u8 where 1 <= it <= 3
-
 // Changes the saved verdict at this address, and gives the file the checksum of its new bytes.
-fn forge(at: Address, code: Code) {
+fn forge_saved_table(at: Address, is_next: Bool) {
   var bytes = read_file_bytes("foxgeese.table") else panic("the table was saved")
-  edit byte = bytes[table_file.packed_at + at / 4]
-  byte ^= (verdicts.code_in(byte, at) ^ code) << (2 * (at % 4))
+  forge(edit bytes[table_file.packed_at..], at, is_next)
   bytes.store_le32(table_file.checksum_at, crc.crc32(0, bytes[..table_file.checksum_at]))
   write_file("foxgeese.table", bytes)
 }
@@ -61,22 +57,22 @@ test "no command believes a table that's damaged far from what it needs" with sc
 }
 
 test "a wrong verdict under a new checksum doesn't make the oracle gloat and lose" with scenarios {
+  is_next = each(false, true)
   with_table(() => {
-    // Here a4-a3 traps the fox, but the table is made to say that the fox wins.
+    // Here a4-a3 traps the fox, but the table is made to say that it draws, or that the fox wins.
     from = "...../G..../..G../GG.../FGG..:geese"
-    forge(address.address_of(notation.parse_position(from)), 0b01)
+    forge_saved_table(address.address_of(notation.parse_position(from)), is_next)
     expect run_command("play --from {from} --seed 1", input: "a4-a3\n") == wrong_table
   })
 }
 
 test "no command believes a table with any wrong verdict under a new checksum" (
   at: Address,
-  code: Code,
+  is_next: Bool,
 ) with scenarios {
   set_time_limit(120s)
-  if solver.solve().code_at(at) == code { return }
   with_table(() => {
-    forge(at, code)
+    forge_saved_table(at, is_next)
     for command in ["judge {at}", "judge 137211", "play --from {at}", "play --as fox", "review -"] {
       expect run_command(command) == wrong_table
     }
