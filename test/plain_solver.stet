@@ -8,12 +8,13 @@ import ../src/verdicts { packed_size }
 // The spare bytes let any row be read or written as one word.
 pub data Rows { bytes: List<u8> }
 
-// The verdicts for one flock and one side to move, as sets of the points that the fox may be on.
-pub data Row { fox_holds: Points, geese_hold: Points }
+// A row's verdicts, which are those for one flock and one side to move. Each side has the set of
+// the fox's points at which it gets at least a draw.
+pub data Holders { fox_holds: Points, geese_hold: Points }
 
 pub fn Rows.unsolved() -> Rows { Rows { bytes: List.filled(packed_size + 8, u8(0)) } }
 
-const fox_has_won = Row { fox_holds: all_points, geese_hold: 0 }
+const fox_has_won = Holders { fox_holds: all_points, geese_hold: 0 }
 
 pub fn solve() -> Rows {
   var table = Rows.unsolved()
@@ -30,8 +31,8 @@ pub fn solve() -> Rows {
 }
 
 // The geese hold if they do after some move, and the fox if it does after every move.
-fn geese_to_move(table: Rows, geese: Flock) -> Row {
-  var row = Row { fox_holds: all_points, geese_hold: 0 }, stuck = all_points
+fn geese_to_move(table: Rows, geese: Flock) -> Holders {
+  var row = Holders { fox_holds: all_points, geese_hold: 0 }, stuck = all_points
   for direction in [Direction.down_left, Direction.down, Direction.down_right] {
     for goose in points_in(geese & direction.leading_to(~geese)) {
       // The move can be made unless the fox is in the way.
@@ -51,7 +52,7 @@ fn geese_to_move(table: Rows, geese: Flock) -> Row {
 
 // The fox holds if it does after some move, and the geese if they do after every move. So a fox
 // that has no move has lost.
-fn fox_to_move(table: Rows, geese: Flock) -> Row {
+fn fox_to_move(table: Rows, geese: Flock) -> Holders {
   free = all_points & ~geese
   stepped = table.row(geese, :geese)
   var fox_holds = steps_onto(stepped.fox_holds), fox_wins = steps_onto(free & ~stepped.geese_hold)
@@ -61,7 +62,7 @@ fn fox_to_move(table: Rows, geese: Flock) -> Row {
     fox_wins |= jumps_onto(free & ~jumped.geese_hold, only(goose))
   }
 
-  Row { fox_holds, geese_hold: ~fox_wins }
+  Holders { fox_holds, geese_hold: ~fox_wins }
 }
 
 // Returns the points that are one step from any of the targets.
@@ -82,7 +83,7 @@ inline fn jumps_onto(targets: Points, goose: Points) -> Points {
 }
 
 // The points that have a goose are in neither set.
-pub fn Rows.row(self, geese: Flock, turn: Side) -> Row {
+pub fn Rows.row(self, geese: Flock, turn: Side) -> Holders {
   start = address.row_start(geese, turn)
 
   // A row has no room for the geese's points, so open a gap at each.
@@ -93,11 +94,14 @@ pub fn Rows.row(self, geese: Flock, turn: Side) -> Row {
   }
 
   // What's above the last point came from the next row.
-  Row { fox_holds: even_bits(pairs) & all_points, geese_hold: even_bits(pairs >> 1) & all_points }
+  Holders {
+    fox_holds: even_bits(pairs) & all_points,
+    geese_hold: even_bits(pairs >> 1) & all_points,
+  }
 }
 
 // Fills in a row that wasn't solved yet. It ignores the points that have a goose.
-pub fn Rows.fill_row(edit self, geese: Flock, turn: Side, row: Row) {
+pub fn Rows.fill_row(edit self, geese: Flock, turn: Side, row: Holders) {
   start = address.row_start(geese, turn)
   var pairs = spread(row.fox_holds & all_points) | (spread(row.geese_hold & all_points) << 1)
   var closed = 0
