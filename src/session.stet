@@ -191,7 +191,7 @@ pub fn Session.leave(edit self) -> Text {
   claim @game == old @game
 
   @is_over = true
-  "You left the game.\n{@review()}"
+  "You left the game.\n{@list_of_mistakes()}"
 }
 
 // Says all that there is to say before the person's next move.
@@ -241,7 +241,7 @@ fn Session.respond(edit self, table: Table) -> Text {
     @is_over = true
     text.add("Game over: {notation.verdict_text(outcome)}. {ending(@game.position())}\n")
     if outcome == rules.win_for(side) { text.add(spoken(taunts.last_word(side))) }
-    text.add(@review())
+    text.add(@list_of_mistakes())
   } else if was_gloating {
     text.add(spoken(taunts.needle(side, @game.moves_made)))
   } else if not @has_gloated and @limit is some(limit) and @game.moves_made == limit {
@@ -261,7 +261,7 @@ fn Session.call_draw(edit self) -> Text {
   proved require rules.can_move(@game.position()), not @has_gloated
 
   @is_over = true
-  "Game over: a draw. The move limit has been reached.\n{@review()}"
+  "Game over: a draw. The move limit has been reached.\n{@list_of_mistakes()}"
 }
 
 fn Session.blame(self) -> Text {
@@ -283,7 +283,7 @@ fn Session.blame(self) -> Text {
 }
 
 // Lists the person's slips, each with the options that replay the game from just before it.
-fn Session.review(self) -> Text {
+fn Session.list_of_mistakes(self) -> Text {
   if @game.slips.is_empty() {
     return if @game.moves_made > 0 { "You made no mistakes.\n" } else { "" }
   }
