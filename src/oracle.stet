@@ -20,7 +20,6 @@ pub fn worth(table: Table, position: Position, move: Move) -> Int {
 pub fn best_moves(table: Table, position: Position) -> List<Move> {
   proved require table.knows_moves(position)
   claim result.is_empty() == not rules.can_move(position)
-  claim every move in result { is_best(table, position, move) }
   claim every move: Move { result.has(move) == is_best(table, position, move) }
   claim never panics
   claim terminates

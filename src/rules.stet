@@ -56,8 +56,6 @@ pub fn moves(position: Position) -> List<Move> {
     result.count_of(move) == Int(is_allowed(position, move.from, move.to))
   }
 
-  claim every move: Move { result.has(move) == is_allowed(position, move.from, move.to) }
-  claim every move in result { is_legal(position, move) }
   claim result.is_empty() == not can_move(position)
   claim never panics
   claim terminates
