@@ -1,7 +1,7 @@
 // How the oracle chooses its moves.
 import random
 import ./board { Position }
-import ./rules { Move }
+import ./rules { Move, max_moves }
 import ./search { is_right, keeps_verdict, searched }
 import ./verdicts { Table }
 
@@ -98,7 +98,7 @@ pub fn choose(table: Table, position: Position, edit rng: random.Rng) -> Move? {
 
 // Ranks moves that have the same verdict. Two bits can't say how far off a win is, but any winning
 // move will get there, since every game ends.
-fn appeal(table: Table, position: Position, move: Move) -> i128 {
+fn appeal(table: Table, position: Position, move: Move) -> Int {
   require rules.is_legal(position, move)
   proved require can_choose(table, position)
   claim terminates
@@ -107,18 +107,18 @@ fn appeal(table: Table, position: Position, move: Move) -> i128 {
   next = rules.after(position, move)
   replies = rules.moves(next).size
 
-  // When it's winning, it finishes the game, or eats, or leaves the least room.
+  // When it's winning, it finishes the game, or eats, or leaves the least room. There are at most
+  // `max_moves` replies, so a jump scores from 0 to just under a finish, and a step below 0.
   if worth(table, position, move) > 0 {
-    return if replies == 0 { 200 } else { 100 * Int(move.is_jump()) - replies }
+    if replies == 0 { return max_moves }
+    return if move.is_jump() { max_moves - replies } else { -replies }
   }
 
-  // Otherwise it sets traps, by leaving the largest share of replies that are mistakes. There
-  // are at most 18 replies, so in thousandths no two shares round to the same number.
-  if replies == 0 {
-    -1
-  } else {
-    1000 * i128(replies - best_moves(table, next).size) / replies
-  }
+  // Otherwise it sets traps, by leaving the largest share of replies that are mistakes. Two
+  // shares that differ do so by at least 1 / max_moves², so in those units they never round alike.
+  if replies == 0 { return -1 }
+  mistakes = replies - best_moves(table, next).size
+  max_moves * max_moves * mistakes / replies
 }
 
 pub spec fn is_best(table: Table, position: Position, move: Move) -> Bool {

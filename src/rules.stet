@@ -5,6 +5,9 @@ import ./board { Direction, Point, Points, Position, Side, all_points, has, only
 // of them draw, and more win.
 pub const geese_to_draw = 4
 
+// Each goose has at most three moves, and the fox has fewer than all of them.
+pub const max_moves = 3 * board.max_geese
+
 pub type Verdict = fox_wins | geese_win | draw
 
 pub data Move { from: Point, to: Point }
@@ -57,17 +60,20 @@ pub fn moves(position: Position) -> List<Move> {
   }
 
   claim result.is_empty() == not can_move(position)
+  claim result.size <= max_moves
   claim never panics
   claim terminates
 
   var found = List<Move>()
-  found.reserve(3 * board.max_geese)
+  found.reserve(max_moves)
   movers = if position.turn is :fox { only(position.fox) } else { position.geese }
   for from in points_in(movers) {
     invariant every move: Move {
       found.count_of(move)
         == Int(is_allowed(position, move.from, move.to) and not has(_rest.left, move.from))
     }
+
+    invariant found.size + most_for_one(position.turn) * _rest.left.count_ones() <= max_moves
 
     add_moves(edit found, from, destinations(position, from))
   }
@@ -82,6 +88,8 @@ inline fn add_moves(edit found: List<Move>, from: Point, targets: Points) {
       == (old found).count_of(move) + Int(move.from == from and has(targets, move.to))
   }
 
+  claim found.size == (old found).size + targets.count_ones()
+
   for to in points_in(targets) {
     invariant every point in 0..25 {
       if has(_rest.left, point) { has(targets, point) }
@@ -92,6 +100,8 @@ inline fn add_moves(edit found: List<Move>, from: Point, targets: Points) {
         == (old found).count_of(move)
           + Int(move.from == from and has(targets, move.to) and not has(_rest.left, move.to))
     }
+
+    invariant found.size + _rest.left.count_ones() == (old found).size + targets.count_ones()
 
     found.push(Move { from, to })
   }
@@ -145,6 +155,7 @@ pub fn Move.is_jump(self) -> Bool {
 // Returns the points that the piece on `from` may move to.
 fn destinations(position: Position, from: Point) -> Points {
   claim result <= all_points by bits
+  claim result.count_ones() <= most_for_one(position.turn) by bits
   claim every to in 0..25 { has(result, to) == is_allowed(position, from, to) } by bits
 
   if position.geese.count_ones() < geese_to_draw { return 0 }
@@ -162,6 +173,11 @@ fn destinations(position: Position, from: Point) -> Points {
   }
 
   empty & reached
+}
+
+// The most moves that one piece can have, which is one for each line that it may take.
+spec fn most_for_one(side: Side) -> Int {
+  if side is :fox { 8 } else { 3 }
 }
 
 inline fn step(points: Points, direction: Direction) -> Points {
