@@ -150,6 +150,7 @@ pub proof fn best_moves_keep_the_verdict(table: Table, position: Position) {
         and worth(table, position, move) <= searched(position).worth_to(position.turn)
     }
   } by {
+    // The table's verdicts are the search's, and this is true of those.
     search.no_move_improves(position, move)
   }
 }

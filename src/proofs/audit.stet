@@ -19,15 +19,6 @@ proof fn load_row(bytes: [u8], at: Int) {
   claim if at / 4 + 8 <= bytes.size {
     has_slots(bytes.load_le64(at / 4) >> (2 * (at % 4)), bytes, at)
   }
-
-  if at / 4 + 8 > bytes.size { return }
-  word = bytes.load_le64(at / 4)
-  shift_pairs(word, at % 4)
-}
-
-proof fn shift_pairs(word: u64, skipped: Int) {
-  require 0 <= skipped < 4
-  claim every n in 0..25 { pair(word >> (2 * skipped), n) == pair(word, skipped + n) } by bits
 }
 
 proof fn open_up(word: u64, taken: Row, bytes: [u8], start: Int) {
@@ -83,10 +74,7 @@ proof fn move_one(taken: Row, row: u64, rest: Row, fox: Point) {
       and rows.place(opened, fox) == rows.place(taken & ~rest, was)
   }
 
-  if rest == 0 {
-    prove (row & ~from_goose) | ((row <<% 2) & from_goose) == row by bits
-    return
-  }
+  if rest == 0 { return }
 
   goose = rest.trailing_zeros() / 2
   prove goose < 25 and from_goose == ~u64(0) <<% (2 * goose) by bits
